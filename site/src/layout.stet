@@ -1,0 +1,93 @@
+// Which wedges are in the arch, in what order and which way up. A wedge is known by its place in
+// the pile, and the player sees that as a letter.
+
+pub const largest_pile = 26
+
+pub type PileSize = Int where 0 <= it <= largest_pile
+
+// A wedge lies with its wide side up, unless it's flipped.
+pub data Placed { key id: Int, is_flipped: Bool = false }
+
+// Other files can't write these fields, so only the functions here have to keep the claims true.
+pub type Layout { pub readonly pile_size: PileSize, pub readonly chain: List<Placed> }
+  // Every block comes from the pile, and each is used at most once.
+  claim every placed in @chain { 0 <= placed.id < @pile_size }
+  claim every later in 0..@chain.size {
+    every earlier in 0..later { @chain[earlier].id != @chain[later].id }
+  }
+
+pub fn Layout.new(pile_size: PileSize) -> Layout { Layout { pile_size, chain: [] } }
+
+pub fn Layout.position_of(self, id: Int) -> Int? { @chain.find_where(placed => placed.id == id) }
+
+// The wedges that are still in the pile.
+pub fn Layout.spare(self) -> List<Int> {
+  claim every id: Int {
+    result.has(id) == (0 <= id < @pile_size and not @chain.any(placed => placed.id == id))
+  }
+
+  List.filled_by(@pile_size, id => Int(id)).filter(id => @position_of(id) is none)
+}
+
+// Puts a wedge from the pile at the end of the arch. Any other wedge is refused.
+pub fn Layout.add(edit self, placed: Placed) -> ignorable Bool {
+  claim result == (0 <= placed.id < @pile_size and old @position_of(placed.id) is none)
+  claim @chain == if result { old @chain + [placed] } else { old @chain }
+  claim @pile_size == old @pile_size
+
+  if not (0 <= placed.id < @pile_size) or @position_of(placed.id) is not none { return false }
+  @chain.push(placed)
+  true
+}
+
+// Moves a wedge to this position in the arch, whether it's in the arch already or in the pile.
+pub fn Layout.put(edit self, id: Int, position: Int) {
+  claim if 0 <= id < @pile_size { @position_of(id) == position.clamp(0, @chain.size - 1) }
+
+  if not (0 <= id < @pile_size) { return }
+  placed = if @position_of(id) is some(from) { @chain.remove(from) } else { Placed { id } }
+  @chain.insert(position.clamp(0, @chain.size), placed)
+}
+
+pub fn Layout.flip(edit self, id: Int) {
+  position = @position_of(id) else return
+  @chain[position].is_flipped = not @chain[position].is_flipped
+}
+
+pub fn Layout.take_out(edit self, id: Int) {
+  claim @position_of(id) is none
+
+  position = @position_of(id) else return
+  _ = @chain.remove(position)
+}
+
+pub fn Layout.clear(edit self) { @chain.clear() }
+
+pub fn letter(id: Int) -> Text {
+  require 0 <= id < largest_pile
+
+  "{Char(u8('A' + id))}"
+}
+
+// The arch as one word, such as "CAbD", in which a small letter is a wedge that's flipped.
+pub fn Layout.word(self) -> Text {
+  letters = @chain.map(placed => if placed.is_flipped {
+    letter(placed.id).lower_ascii()
+  } else {
+    letter(placed.id)
+  })
+
+  letters.join("")
+}
+
+// Reads what `word` wrote. Saved words can be edited by hand, so this skips any character that
+// isn't a wedge, or that names one for a second time.
+pub fn Layout.from_word(word: Str, pile_size: PileSize) -> Layout {
+  var layout = Layout(pile_size)
+  for byte in word.bytes {
+    is_flipped = byte is 'a'..='z'
+    layout.add(Placed { id: Int(byte) - if is_flipped { 'a' } else { 'A' }, is_flipped })
+  }
+
+  layout
+}
