@@ -1,5 +1,5 @@
 // Whether an arch stands with the climbers in one place.
-import ./arch { Arch, Load, Point }
+import ./arch { Arch, Load, Point, whole }
 import ./statics { all_corners, blame, corner, corner_at, holds, is_inside, is_to_blame }
 import ./thrust { Corner, Line }
 
@@ -46,10 +46,11 @@ fn tightest(arch: Arch, climbers: [Load]) -> (Line?, List<Corner>) {
 }
 
 fn pared_corners(arch: Arch, climbers: [Load], inset: Int) -> List<Corner> {
+  share = F64(inset) / F64(arch.thickness)
   var corners = List<Corner>()
   for i, joint in arch.joints {
-    x = (joint.top.x - joint.under.x) * inset / arch.thickness
-    y = (joint.top.y - joint.under.y) * inset / arch.thickness
+    x = whole(F64(joint.top.x - joint.under.x) * share)
+    y = whole(F64(joint.top.y - joint.under.y) * share)
     under = Point { x: joint.under.x + x, y: joint.under.y + y }
     top = Point { x: joint.top.x - x, y: joint.top.y - y }
     corners.push(corner_at(arch, climbers, i, :under, under))
@@ -78,9 +79,8 @@ pub fn pressures(line: Line, arch: Arch, climbers: [Load]) -> List<Pressure> {
   })
 }
 
-// The whole millimeters of snow outside the line, at the joint where there's least.
+// The millimeters of snow outside the line, at the joint where there's least.
 pub fn margin(line: Line, arch: Arch, climbers: [Load]) -> Int {
-  least =
-    pressures(line, arch, climbers).map(it => it.spare).min() else panic("there are no joints")
-  least.floor().to_int() else panic("a margin isn't finite")
+  spares = pressures(line, arch, climbers).map(it => it.spare)
+  whole(spares.min() else panic("an arch has joints"))
 }
