@@ -1,0 +1,10 @@
+.scene { position: absolute; inset: 0; width: 100%; height: 100%; overflow: visible; user-select: none }
+.scene text { text-anchor: middle; dominant-baseline: central; font-weight: 700 }
+
+.block { transition: transform var(--settle) }
+.block text { fill: #3d6396; font-size: 16px }
+
+.aim { color: var(--amber); pointer-events: none }
+.aim.near { color: var(--mint) }
+.ring { fill: currentColor; fill-opacity: 0.25; stroke: currentColor; stroke-width: 2.5; stroke-dasharray: 6 4.47 }
+.tip { fill: currentColor; stroke: var(--night); stroke-width: 1.5; transition: transform var(--settle) }

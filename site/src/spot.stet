@@ -1,0 +1,53 @@
+// Places in the picture, which is measured in centimeters and has y pointing down.
+import ./arch { Arch, Block, Point, Wedge }
+
+pub data Spot { x: F64 = 0.0, y: F64 = 0.0 }
+pub Spot is vector
+
+pub fn at(x_millimeters: F64, y_millimeters: F64) -> Spot {
+  Spot { x: x_millimeters / 10.0, y: -y_millimeters / 10.0 }
+}
+
+pub fn of(point: Point) -> Spot { at(F64(point.x), F64(point.y)) }
+
+pub fn Spot.length(self) -> F64 { @x.hypot(@y) }
+pub fn Spot.degrees(self) -> F64 { @y.atan2(@x).to_degrees() }
+pub fn Spot.toward(self, other: Spot, share: F64) -> Spot { self + (other - self) * share }
+
+// Turns it clockwise about the origin, as SVG's `rotate` does.
+pub fn Spot.turned(self, degrees: F64) -> Spot {
+  (sin, cos) = (degrees.to_radians().sin(), degrees.to_radians().cos())
+  Spot { x: @x * cos - @y * sin, y: @x * sin + @y * cos }
+}
+
+// The two numbers, as a path or a transform takes them.
+pub fn Spot.pair(self) -> Text { "{@x.round_to(1)} {@y.round_to(1)}" }
+
+pub fn points(spots: [Spot]) -> Text { spots.map(it => it.pair()).join(" ") }
+
+// Where something is drawn, and the degrees by which it's turned clockwise.
+pub data Stance { at: Spot, degrees: F64 = 0.0 }
+
+pub fn stance_of(block: Block) -> Stance {
+  Stance { at: at(block.middle_x, block.middle_y), degrees: -block.slope }
+}
+
+// A wedge's four corners, lying level about the origin with its wide side up.
+pub fn outline(wedge: Wedge, thickness: Int) -> List<Spot> {
+  wide = (F64(wedge.length) + wedge.flare(thickness)) / 2.0
+  narrow = (F64(wedge.length) - wedge.flare(thickness)) / 2.0
+  up = wedge.depth(thickness) / 2.0
+  [at(-wide, up), at(wide, up), at(narrow, -up), at(-narrow, -up)]
+}
+
+// The part of the world that has to be in the picture.
+pub data Frame { corner: Spot, size: Spot }
+
+// Leaves room for the climbers on each ledge and on the crown, and for some of the crevasse.
+pub fn frame_around(built: Arch) -> Frame {
+  tops = built.joints.map(joint => of(joint.top))
+  heights = tops.map(top => top.y)
+  corner = Spot { x: tops[0].x - 120.0, y: (heights.min() else 0.0) - 165.0 }
+  far_corner = Spot { x: tops[built.blocks.size].x + 120.0, y: (heights.max() else 0.0) + 175.0 }
+  Frame { corner, size: far_corner - corner }
+}
