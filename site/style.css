@@ -21,6 +21,15 @@
   :root { --settle: 0s }
 }
 
+/* The look's dialogs and menus are the same night blue as the rest. */
+:root, .dark {
+  --background: var(--night);
+  --card: var(--panel);
+  --popover: var(--panel);
+  --border: var(--edge);
+  --muted-foreground: var(--faint);
+}
+
 body { background: var(--night); color: var(--ink) }
 
 /* The day goes round as the party climbs. */
@@ -43,4 +52,12 @@ body { background: var(--night); color: var(--ink) }
 
 @media (min-width: 900px) {
   .game > header { margin-bottom: -4.5rem }
+}
+
+.dock { z-index: 1; display: grid; grid-template-columns: minmax(0, 1fr) 21rem; gap: 1.25rem; padding: 0.9rem 1.5rem 1rem; background: rgb(11 21 48 / 0.9); border-top: 1px solid var(--edge) }
+
+@media (max-width: 899px) {
+  .game > header { padding: 0.75rem 0.9rem 0 }
+  .game > header h2 { font-size: 1.45rem }
+  .dock { grid-template-columns: minmax(0, 1fr); gap: 0.8rem; padding: 0.8rem 0.9rem 1rem }
 }

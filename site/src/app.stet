@@ -1,4 +1,6 @@
+import ./bench { Bench }
 import ./game
+import ./panel { Panel }
 import ./scene { Scene }
 
 view Page() {
@@ -11,5 +13,6 @@ view Page() {
       </hgroup>
     </header>
     <div class="stage"><Scene/></div>
+    <div class="dock"><Bench/><Panel/></div>
   </main>
 }

@@ -8,3 +8,4 @@
 .aim.near { color: var(--mint) }
 .ring { fill: currentColor; fill-opacity: 0.25; stroke: currentColor; stroke-width: 2.5; stroke-dasharray: 6 4.47 }
 .tip { fill: currentColor; stroke: var(--night); stroke-width: 1.5; transition: transform var(--settle) }
+.ghost { opacity: 0.5; pointer-events: none }

@@ -1,0 +1,28 @@
+.bench { display: grid; gap: 0.5rem; align-content: start }
+h3 { display: flex; gap: 0.7rem; align-items: baseline; margin: 0 0 0.3rem; font: 700 0.75rem var(--font-sans); letter-spacing: 0.12em; text-transform: uppercase }
+h3 small { font-size: 0.78rem; font-weight: 400; letter-spacing: 0; text-transform: none; color: var(--faint) }
+
+section :global(.sortable) { display: flex; flex-wrap: wrap; gap: 0.35rem; min-height: 4.9rem; margin: 0; padding: 0; border-radius: var(--radius) }
+section :global(.sortable:not(:has(li))) { outline: 1px dashed var(--edge); outline-offset: -1px }
+section :global(.sortable-row) { position: relative; display: block; width: 5.8rem; height: 4.9rem; padding: 0; background: var(--panel); border: 1px solid var(--edge) }
+section :global(.sortable-row:hover) { border-color: var(--faint) }
+.arch-row :global(.sortable-row) { background: #22376e }
+
+section :global(.sortable-handle), .take-out { position: absolute; top: 0; z-index: 1; display: grid; place-items: center; width: 1.6rem; height: 1.5rem; min-width: 0; min-height: 0; margin: 0; padding: 0; color: var(--faint) }
+section :global(.sortable-handle) { left: 0; padding: 0.2rem 0.45rem; opacity: 0.6 }
+.take-out { right: 0 }
+.take-out:hover { color: var(--blame) }
+
+.wedge-card { display: grid; align-content: end; justify-items: center; gap: 0.1rem; width: 100%; height: 100%; padding: 0 0.15rem 0.25rem; border-radius: inherit; cursor: pointer }
+.wedge-card svg { width: 100%; height: auto; overflow: visible }
+.wedge-card text { fill: #2c4d7c; font-size: 22px; font-weight: 700; text-anchor: middle; dominant-baseline: central }
+.size { font-size: 0.75rem; color: var(--faint); white-space: nowrap }
+.size b { font-size: 0.9rem; color: var(--ink) }
+[aria-pressed=true] .size b { color: var(--amber) }
+
+@media (max-width: 899px) {
+  section :global(.sortable) { min-height: 4.2rem }
+  section :global(.sortable-row) { width: calc((100% - 1.4rem) / 5); max-width: 5.8rem; height: 4.2rem }
+  .size { font-size: 0.68rem }
+  .size b { font-size: 0.8rem }
+}

@@ -1,0 +1,10 @@
+.panel { display: flex; flex-direction: column; gap: 0.6rem }
+.checks { display: grid; grid-template-columns: 1fr 1fr; gap: 0.5rem; margin: 0 }
+.checks > div { padding: 0.5rem 0.7rem; background: var(--panel); border: 1px solid var(--edge); border-radius: var(--radius) }
+.checks dt { display: flex; justify-content: space-between; font-size: 0.75rem; font-weight: 700; letter-spacing: 0.12em; text-transform: uppercase; color: var(--ink) }
+.checks dd { display: grid; margin: 0 }
+.checks b { font: 600 1.6rem/1.2 var(--font-heading); color: var(--amber) }
+.checks small { color: var(--faint) }
+.checks > .met { border-color: var(--mint) }
+.met b, .met dt { color: var(--mint) }
+.advice { flex: 1; min-height: 2.7em; margin: 0; line-height: 1.35 }

@@ -1,0 +1,47 @@
+// What the page says about an arch.
+import ./crevasse { Crevasse, Fit }
+import ./arch { Arch }
+
+pub fn degrees(angle: Int) -> Text {
+  if angle < 0 { "−{-angle}°" } else { "{angle}°" }
+}
+
+pub fn meters(millimeters: Int) -> Text { "{(F64(millimeters) / 1000.0).to_fixed(1)} m" }
+
+pub fn distance(millimeters: Int) -> Text {
+  if millimeters < 1000 { "{millimeters / 10} cm" } else { meters(millimeters) }
+}
+
+// What to do next about an arch that hasn't landed.
+pub fn advice(crevasse: Crevasse, built: Arch, fit: Fit) -> Text {
+  excess = fit.bend - crevasse.bend()
+  if built.blocks.is_empty() { return "Pick a wedge from the pile to start the arch." }
+  if built.overhangs() {
+    return "The arch curls back on itself, so nobody could walk over it."
+  }
+
+  if fit.is_near and excess > 0 {
+    return "It reaches, but it bends {excess}° too much to lie flat."
+  }
+
+  if fit.is_near {
+    return "It reaches, but it needs {-excess}° more bend to lie flat."
+  }
+
+  (beyond, above) = (built.end.x - crevasse.seat.x, built.end.y - crevasse.seat.y)
+  if beyond.abs() >= above.abs() {
+    if beyond < 0.0 { "It stops short of the ring." } else { "It runs past the ring." }
+  } else if above > 0.0 {
+    if fit.is_square {
+      "It ends too high. Bring sharper wedges earlier."
+    } else {
+      "It ends above the ring."
+    }
+  } else {
+    if fit.is_square {
+      "It ends too low. Save sharper wedges for later."
+    } else {
+      "It ends below the ring."
+    }
+  }
+}
