@@ -61,3 +61,7 @@ body { background: var(--night); color: var(--ink) }
   .game > header h2 { font-size: 1.45rem }
   .dock { grid-template-columns: minmax(0, 1fr); gap: 0.8rem; padding: 0.8rem 0.9rem 1rem }
 }
+
+button:not(.primary, .plain, .ghost, .sortable-handle) { background: var(--panel); border-color: var(--edge) }
+button:not(.primary, .plain, .ghost, .sortable-handle):hover { background: var(--edge) }
+.tools { display: flex; gap: 0.4rem }

@@ -1,19 +1,54 @@
 // Which crevasse the player is at, and the arch that they're building there.
+import storage
 import ./charted
+import ./crevasse { Crevasse }
+import ./journal { Journal, Score }
 import ./layout { Layout, Placed }
 
-pub var number = 1
-pub var crevasse = charted.crevasses[0]
-pub var order = @crevasse.layout_of(@crevasse.opening)
+live saved = storage.slot("journal", Journal {})
 
-// Every change to the arch comes through here.
-fn change(make_change: fn(edit Layout)) { make_change(edit @order) }
+pub var number = @saved.value.at.clamp(1, charted.crevasses.size)
+pub var crevasse = charted.crevasses[@number - 1]
+pub var order = saved_order(@number, @crevasse)
 
-pub fn add(id: Int) {
-  change((edit it) => { it.add(Placed { id }) })
+// This goes up whenever the arch becomes a different one.
+pub var version = 0
+
+pub live scores = @saved.value.scores
+
+// The margin of the guide's arch.
+pub live par = @crevasse.cross(@crevasse.layout_of(@crevasse.guide))?.margin()
+  else panic("the guide's arch doesn't stand")
+
+fn saved_order(at: Int, place: Crevasse) -> Layout {
+  place.layout_of(@saved.value.arches.get(at) else place.opening)
 }
 
-pub fn flip(id: Int) { change((edit it) => it.flip(id)) }
-pub fn take_out(id: Int) { change((edit it) => it.take_out(id)) }
-pub fn clear() { change((edit it) => it.clear()) }
-pub fn rearrange(to: Layout) { change((edit it) => it = copy to) }
+pub fn go_to(next: Int) {
+  @number = next
+  @crevasse = charted.crevasses[next - 1]
+  @order = saved_order(next, @crevasse)
+  @version += 1
+  @saved.change(it => it.at = next)
+}
+
+pub fn record_crossing(margin: Int) {
+  (at, score) = (@number, journal.score(margin, @par))
+  @saved.change(it => it.record(at, score))
+}
+
+// Every change to the arch comes through here.
+fn change(make_change: fn(edit Layout)) {
+  before = @order
+  make_change(edit @order)
+  if @order == before { return }
+  @version += 1
+  (at, word) = (@number, @order.word())
+  @saved.change(it => it.arches[at] = copy word)
+}
+
+pub fn add(id: Int) { change(it => it.add(Placed { id })) }
+pub fn flip(id: Int) { change(it => it.flip(id)) }
+pub fn take_out(id: Int) { change(it => it.take_out(id)) }
+pub fn clear() { change(it => it.clear()) }
+pub fn rearrange(to: Layout) { change(it => it = copy to) }

@@ -1,4 +1,5 @@
 import test_tabs { BrowserTab, css }
+import ./spot { Spot }
 
 // The arch in the picture as a word, with a small letter for each block that's drawn flipped.
 pub fn drawn_word(tab: BrowserTab) -> Text {
@@ -19,4 +20,32 @@ pub fn lay(tab: BrowserTab, word: Str) {
     tab.click("Add {capital}")
     if capital != "{letter}" { tab.click("Flip {capital}") }
   }
+}
+
+pub fn number_in(tab: BrowserTab, target: Str, attribute: Str) -> F64 {
+  tab.attribute(target, attribute)?.to_float() else panic("{target} has no number in {attribute}")
+}
+
+// Where the thrust line is drawn crossing a joint.
+pub fn dot(tab: BrowserTab, joint: Int) -> Spot {
+  target = css(".thrust circle:nth-of-type({joint + 1})")
+  Spot { x: number_in(tab, target, "cx"), y: number_in(tab, target, "cy") }
+}
+
+pub fn feet(tab: BrowserTab, climber: Int) -> Spot {
+  transform = tab.attribute(css(".climber-{climber}"), "transform") else ""
+  numbers = transform.replace("translate(", "").replace(")", "").split(' ').list()
+  [x, y] = numbers.filter_map(it => it.to_float()) else panic("the transform has another form")
+  Spot { x, y }
+}
+
+pub fn travel(tab: BrowserTab, number: Int) {
+  tab.click("Route")
+  tab.click(css("#stop-{number}"))
+}
+
+pub fn cross(tab: BrowserTab, word: Str) {
+  lay(tab, word)
+  tab.click("Send the climbers")
+  tab.click("Skip to the end")
 }

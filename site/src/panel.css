@@ -8,3 +8,7 @@
 .checks > .met { border-color: var(--mint) }
 .met b, .met dt { color: var(--mint) }
 .advice { flex: 1; min-height: 2.7em; margin: 0; line-height: 1.35 }
+.buttons { display: flex; gap: 0.5rem }
+.buttons > :last-child { flex: 1 }
+.buttons button { min-height: 2.7rem; font-size: 1rem; font-weight: 700 }
+.verdict { display: flex; align-items: center; justify-content: space-between; margin: 0; font: 600 1.5rem/1.2 var(--font-heading) }

@@ -1,30 +1,101 @@
-// The panel beside the bench, which says how near the arch is to landing.
+// The panel beside the bench, which says how near the arch is to landing, and how a crossing went.
 import icons { Icon }
+import ./attempt
+import ./charted
+import ./journal
+import ./route { StarRow }
 import ./crevasse
+import ./forces
 import ./game
 import ./plan
 import ./words
 
 pub view Panel() {
   <aside class="panel">
-    <dl class="checks">
-      <Check
-        name="Bend"
-        is_met={plan.fit.is_square}
-        value={words.degrees(plan.fit.bend)}
-        goal="needs {words.degrees(game.crevasse.bend())}"
-      />
-      <Check
-        name="Gap"
-        is_met={plan.fit.is_near}
-        value={words.distance(plan.fit.gap)}
-        goal="at most {words.distance(crevasse.reach)}"
-      />
-    </dl>
-    <p class="advice" role="status">
-      if plan.fit.lands { "It lands." } else { {words.advice(game.crevasse, plan.built, plan.fit)} }
-    </p>
+    if attempt.crossing is not none { <Outcome/> } else { <Checks/> }
+    <p class="advice" role="status">{@advice}</p>
+    <Buttons/>
   </aside>
+}
+
+live advice = if attempt.crossing is some(it) {
+  if attempt.is_over { words.outcome(it, game.par) } else { "They’re crossing. Watch the line." }
+} else {
+  match forces.at_rest {
+    none => words.advice(game.crevasse, plan.built, plan.fit)
+    some(:stands(_)) => "It lands, and it carries its own weight. The orange line is the thrust, and has to stay in the snow."
+    some(:falls(_)) =>
+      "It lands, but no thrust line fits inside it. It can’t even carry its own weight."
+  }
+}
+
+table Next | label: Str {
+  send     | "Send the climbers"
+  skip     | "Skip to the end"
+  rebuild  | "Back to the arch"
+  go_on    | "Next crevasse"
+}
+
+live next: Next = match attempt.crossing {
+  none => :send
+  some(_) if not attempt.is_over => :skip
+  some(it) if it.collapse is none and game.number < charted.crevasses.size => :go_on
+  else => :rebuild
+}
+
+fn do_next() {
+  match @next {
+    :send => attempt.start()
+    :skip => attempt.finish()
+    :rebuild => attempt.cancel()
+    :go_on => game.go_to(game.number + 1)
+  }
+}
+
+view Buttons() {
+  <div class="buttons">
+    if @next == :go_on { <button on.click={attempt.cancel()}>"Improve it"</button> }
+
+    // This is one button throughout, so that it keeps the focus. The second click of a double click
+    // is ignored, since the button would mean something else by then.
+    <button
+      class.primary={@next != :skip}
+      disabled={not plan.fit.lands}
+      on.click={if event.click_count < 2 { do_next() }}
+    >
+      {@next.label}
+    </button>
+  </div>
+}
+
+view Outcome() {
+  <h3 class="verdict">
+    if attempt.margins.get(attempt.tested_step) is some(margin) and not attempt.is_over {
+      "{margin} mm to spare"
+    } else if attempt.margin is some(margin) {
+      "All three across"
+      <StarRow count={journal.score(margin, game.par).stars}/>
+    } else {
+      "It hinged open"
+    }
+  </h3>
+}
+
+view Checks() {
+  <dl class="checks">
+    <Check
+      name="Bend"
+      is_met={plan.fit.is_square}
+      value={words.degrees(plan.fit.bend)}
+      goal="needs {words.degrees(game.crevasse.bend())}"
+    />
+    <Check
+      name="Gap"
+      is_met={plan.fit.is_near}
+      value={words.distance(plan.fit.gap)}
+      goal="at most {words.distance(crevasse.reach)}"
+    />
+  </dl>
 }
 
 view Check(name: Str, is_met: Bool, value: Str, goal: Str) {

@@ -2,7 +2,8 @@
 .scene text { text-anchor: middle; dominant-baseline: central; font-weight: 700 }
 
 .block { transition: transform var(--settle) }
-.block text { fill: #3d6396; font-size: 16px }
+.block text { fill: #3d6396; font-size: 16px; transition: transform var(--settle), fill var(--settle) }
+.landed .block text { fill: var(--ink); font-size: 13px }
 
 .aim { color: var(--amber); pointer-events: none }
 .aim.near { color: var(--mint) }

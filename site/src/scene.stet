@@ -1,6 +1,10 @@
 // The picture of the crevasse and the arch.
 import ./arch { Block }
+import ./attempt
 import ./blocks { Snow }
+import ./climbers { Climbers }
+import ./forces { ThrustLine }
+import ./walk
 import ./crevasse
 import ./game
 import ./layout
@@ -22,6 +26,7 @@ pub view Scene() {
 
   <svg
     class="scene"
+    class.landed={plan.fit.lands}
     viewBox="{@frame.corner.pair()} {@frame.size.pair()}"
     role="img"
     aria-label="The crevasse, and an arch of {plan.built.blocks.size.with_noun("block", "blocks")}"
@@ -30,21 +35,42 @@ pub view Scene() {
     <scenery.Chasm near={spot.Spot {}} far={@seat}/>
     <scenery.Ledge face={plan.built.joints[0]} is_far={false}/>
     <scenery.Ledge face={@far_face} is_far={true}/>
+    <Party/>
     for block in plan.built.blocks { <Laid block={block} stance={spot.stance_of(block)}/> }
     if plan.next_block is some(block) {
       <g class="ghost" key={block.id}><Laid block={block} stance={spot.stance_of(block)}/></g>
     }
+    <ThrustLine/>
     if not plan.fit.lands { <Aim seat={@seat}/> }
   </svg>
 }
 
+view Party() {
+  live ground = plan.built.joints.map(joint => spot.of(joint.top))
+  live step = if attempt.crossing is none { -walk.run_up } else { attempt.step }
+  live figures = walk.figures(@ground, game.crevasse.party, @step)
+  live picket = @ground[0] - spot.Spot { x: 175.0 }
+  live walked =
+    @ground.filter(top => attempt.crossing is not none and top.x < @figures[2].feet.x - 30.0)
+
+  <Climbers
+    figures={@figures}
+    party={game.crevasse.party}
+    trail={([@picket] + @walked).map(it => it - spot.Spot { y: 1.5 })}
+    is_cheering={attempt.is_over and attempt.crossing?.margin() is not none}
+  />
+}
+
 view Laid(block: Block, stance: Stance) {
+  // The letters move under an arch that has landed, to be out of the thrust line's way.
+  live label_drop = if plan.fit.lands { game.crevasse.thickness / 20 + 13 } else { 0 }
+
   <g
     class="block"
     style.transform="translate({stance.at.x}px, {stance.at.y}px) rotate({stance.degrees}deg)"
   >
     <Snow wedge={block.wedge} thickness={game.crevasse.thickness} is_flipped={block.is_flipped}/>
-    <text>{layout.letter(block.id)}</text>
+    <text style.transform="translateY({@label_drop}px)">{layout.letter(block.id)}</text>
   </g>
 }
 

@@ -47,7 +47,7 @@ pub data Frame { corner: Spot, size: Spot }
 pub fn frame_around(built: Arch) -> Frame {
   tops = built.joints.map(joint => of(joint.top))
   heights = tops.map(top => top.y)
-  corner = Spot { x: tops[0].x - 120.0, y: (heights.min() else 0.0) - 165.0 }
-  far_corner = Spot { x: tops[built.blocks.size].x + 120.0, y: (heights.max() else 0.0) + 175.0 }
+  corner = Spot { x: tops[0].x - 150.0, y: (heights.min() else 0.0) - 145.0 }
+  far_corner = Spot { x: tops[built.blocks.size].x + 150.0, y: (heights.max() else 0.0) + 165.0 }
   Frame { corner, size: far_corner - corner }
 }

@@ -1,6 +1,9 @@
 // What the page says about an arch.
 import ./crevasse { Crevasse, Fit }
 import ./arch { Arch }
+import ./crossing { Crossing }
+import ./journal
+import ./layout
 
 pub fn degrees(angle: Int) -> Text {
   if angle < 0 { "−{-angle}°" } else { "{angle}°" }
@@ -44,4 +47,28 @@ pub fn advice(crevasse: Crevasse, built: Arch, fit: Fit) -> Text {
       "It ends below the ring."
     }
   }
+}
+
+pub fn outcome(crossing: Crossing, par: Int) -> Text {
+  if crossing.margin() is some(margin) {
+    said = "At its tightest, the line had {margin} mm of snow to spare."
+    stars = journal.score(margin, par).stars
+    if stars == 3 { return said }
+    return "{said} Another star takes {journal.margin_for(stars + 1, par)} mm."
+  }
+
+  joints = (crossing.collapse?.hinges else []).map(hinge => joint_name(crossing.arch, hinge.joint))
+  cause = if crossing.final_step() == 0 { "Its own weight" } else { "Their weight" }
+  "{cause} opened it at {listed(Set.of(joints).keys())}."
+}
+
+fn joint_name(built: Arch, joint: Int) -> Text {
+  if joint == 0 { return "the near ledge" }
+  if joint == built.blocks.size { return "the far ledge" }
+  "{layout.letter(built.blocks[joint - 1].id)}–{layout.letter(built.blocks[joint].id)}"
+}
+
+fn listed(names: [Text]) -> Text {
+  last = names.size - 1
+  if last == 0 { names[0] } else { "{names[..last].join(", ")} and {names[last]}" }
 }

@@ -1,0 +1,66 @@
+// The climbers' try at the arch. The whole crossing is worked out first, and then played.
+import ./crossing { Crossing }
+import ./game
+import ./plan
+import ./walk
+
+// They walk at this many steps a second, and slow down as the line nears the edge of the snow.
+const full_pace = 32.0
+
+var latest: Crossing? = none
+var latest_version = 0
+pub var step = -walk.run_up
+pub var is_over = false
+
+// Any change to the arch ends the attempt.
+live tried = if @latest_version == game.version { @latest } else { none }
+
+// A wedge that's being dragged makes another arch, which the attempt says nothing about.
+pub live crossing = if plan.order == game.order { @tried } else { none }
+pub live margins = @tried?.margins() else []
+pub live margin = @tried?.margin()
+
+// The tested step that's nearest to where the climbers are drawn.
+pub live tested_step = @step.round().to_int_clamped(0, @tried?.final_step() else 0)
+
+pub fn start() {
+  @latest = game.crevasse.cross(game.order)
+  @latest_version = game.version
+  @step = -walk.run_up
+  @is_over = false
+  if Window.matches_media("(prefers-reduced-motion: reduce)") { finish() }
+}
+
+pub fn cancel() { @latest = none }
+
+// Goes straight to the end.
+pub fn finish() {
+  it = @tried else return
+  @step = last_drawn_step(it)
+  @is_over = true
+  if @margin is some(margin) { game.record_crossing(margin) }
+}
+
+fn last_drawn_step(it: Crossing) -> F64 {
+  F64(it.final_step()) + if it.collapse is none { walk.run_up } else { 0.0 }
+}
+
+task play {
+  run while @tried is not none and not @is_over
+
+  var last_frame = await Window.next_frame()
+  loop {
+    now = await Window.next_frame()
+
+    // A hidden tab gets no frames, so a long gap counts as a short one.
+    advance(min(now - last_frame, 100.0) / 1000.0)
+    last_frame = now
+  }
+}
+
+fn advance(seconds: F64) {
+  end = last_drawn_step(@tried else return)
+  caution = min(0.4 + F64(@margins.get(@tested_step) else 0) / 60.0, 1.0)
+  @step = min(@step + full_pace * caution * seconds, end)
+  if @step == end { finish() }
+}

@@ -1,0 +1,62 @@
+import test_tabs { BrowserTab, css, open_tab, wait }
+import ./helpers { advice, cross, drawn_word, lay, pile, travel }
+
+with test_tabs
+
+fn stars(tab: BrowserTab, within: Str) -> Int { tab.count(css("{within} .earned")) }
+
+test "each crevasse keeps its own arch, even after a reload" {
+  tab = open_tab("/")
+  lay(tab, "")
+  travel(tab, 3)
+  lay(tab, "FeC")
+  tab.reload()
+  expect tab.texts(css("header h2")) == ["3Wrong Way Up"] and drawn_word(tab) == "FeC"
+  travel(tab, 1)
+  expect (drawn_word(tab), pile(tab)) == ("", "ABCDE")
+}
+
+test "a closer crossing earns fewer stars, and the route keeps the best" {
+  tab = open_tab("/")
+  travel(tab, 2)
+  cross(tab, "CFDABE")
+  expect advice(tab)
+    == "At its tightest, the line had 0 mm of snow to spare. Another star takes 22 mm."
+  expect stars(tab, ".verdict") == 1
+  cross(tab, "FBCADE")
+  expect stars(tab, ".verdict") == 3
+  cross(tab, "CFDABE")
+  tab.click("Route")
+  expect stars(tab, "#stop-2") == 3 and stars(tab, "#stop-1") == 0
+  expect tab.texts(css(".stop-score small")) == ["54 mm"]
+}
+
+test "a collapse earns nothing, and nor does a crossing that's left part way" {
+  tab = open_tab("/")
+  tab.set_frame_rate(10)
+  lay(tab, "CDABE")
+  tab.click("Send the climbers")
+  wait(1s)
+  travel(tab, 2)
+  wait(10s)
+  cross(tab, "FEADCB")
+  expect tab.is_visible("It hinged open") and not tab.is_visible("Next crevasse")
+  tab.click("Route")
+  expect stars(tab, ".route") == 0
+}
+
+test "a double click sends the climbers, and doesn't skip their crossing" {
+  tab = open_tab("/")
+  lay(tab, "CDABE")
+  tab.double_click("Send the climbers")
+  tab.click("Skip to the end")
+  tab.click("Next crevasse")
+  expect tab.texts(css("header h2")) == ["2Thin Morning"] and pile(tab) == "ABCDEF"
+}
+
+test "a journal that's been tampered with can't use a wedge twice" {
+  tab = open_tab("/")
+  tab.store(:local, "journal", `{"at":-4,"arches":[[1,"AAaZb"]]}`)
+  tab.reload()
+  expect (drawn_word(tab), pile(tab)) == ("Ab", "CDE")
+}
