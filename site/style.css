@@ -34,7 +34,7 @@ body { background: var(--night); color: var(--ink) }
 
 /* The day goes round as the party climbs. */
 .sky-1 { --zenith: #1d2a63; --midsky: #7a63a5; --horizon: #ffc19c; --far-range: #a983b4; --near-range: #4c4c8e; --starlight: 0.45 }
-.sky-2 { --zenith: #174a96; --midsky: #4f93d4; --horizon: #d4ecf8; --far-range: #8db2dc; --near-range: #3f6ba8; --starlight: 0 }
+.sky-2 { --zenith: #174a96; --midsky: #4f93d4; --horizon: #d4ecf8; --far-range: #729bd0; --near-range: #3f6ba8; --starlight: 0 }
 .sky-3 { --zenith: #2a1e58; --midsky: #b3527c; --horizon: #ffb367; --far-range: #9c5487; --near-range: #4a3474; --starlight: 0.3 }
 .sky-0 { --zenith: #060c26; --midsky: #14305c; --horizon: #3a8b98; --far-range: #2f5484; --near-range: #1b3160; --starlight: 0.9 }
 

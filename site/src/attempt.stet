@@ -1,5 +1,6 @@
 // The climbers' try at the arch. The whole crossing is worked out first, and then played.
 import ./crossing { Crossing }
+import ./fall
 import ./game
 import ./plan
 import ./walk
@@ -10,6 +11,7 @@ const full_pace = 32.0
 var latest: Crossing? = none
 var latest_version = 0
 pub var step = -walk.run_up
+pub var fall_seconds = 0.0
 pub var is_over = false
 
 // Any change to the arch ends the attempt.
@@ -20,13 +22,21 @@ pub live crossing = if plan.order == game.order { @tried } else { none }
 pub live margins = @tried?.margins() else []
 pub live margin = @tried?.margin()
 
-// The tested step that's nearest to where the climbers are drawn.
-pub live tested_step = @step.round().to_int_clamped(0, @tried?.final_step() else 0)
+// The last tested step that the climbers have reached.
+pub live tested_step = @step.floor().to_int_clamped(0, @tried?.final_step() else 0)
+
+// The collapse, from the moment that the climbers reach it.
+pub live collapse = if @crossing is some(it) and @step >= last_drawn_step(it) {
+  it.collapse
+} else {
+  none
+}
 
 pub fn start() {
   @latest = game.crevasse.cross(game.order)
   @latest_version = game.version
   @step = -walk.run_up
+  @fall_seconds = 0.0
   @is_over = false
   if Window.matches_media("(prefers-reduced-motion: reduce)") { finish() }
 }
@@ -37,6 +47,7 @@ pub fn cancel() { @latest = none }
 pub fn finish() {
   it = @tried else return
   @step = last_drawn_step(it)
+  @fall_seconds = fall.total_seconds
   @is_over = true
   if @margin is some(margin) { game.record_crossing(margin) }
 }
@@ -59,8 +70,13 @@ task play {
 }
 
 fn advance(seconds: F64) {
-  end = last_drawn_step(@tried else return)
-  caution = min(0.4 + F64(@margins.get(@tested_step) else 0) / 60.0, 1.0)
-  @step = min(@step + full_pace * caution * seconds, end)
-  if @step == end { finish() }
+  it = @tried else return
+  if @step < last_drawn_step(it) {
+    caution = min(0.4 + F64(@margins.get(@tested_step) else 0) / 60.0, 1.0)
+    @step = min(@step + full_pace * caution * seconds, last_drawn_step(it))
+  } else if it.collapse is not none and @fall_seconds < fall.total_seconds {
+    @fall_seconds += seconds
+  } else {
+    finish()
+  }
 }

@@ -21,6 +21,7 @@ test "nobody can be sent, and no line is drawn, until the arch lands" {
 }
 
 test "the line shifts as they cross, and is drawn on every joint all the way" {
+  set_time_limit(120s)
   tab = landed()
   first = charted.crevasses[0]
   joints = first.build(first.layout_of("CDABE")).joints

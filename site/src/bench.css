@@ -13,7 +13,10 @@ section :global(.sortable-handle) { left: 0; padding: 0.2rem 0.45rem; opacity: 0
 .take-out { right: 0 }
 .take-out:hover { color: var(--blame) }
 
-.wedge-card { display: grid; align-content: end; justify-items: center; gap: 0.1rem; width: 100%; height: 100%; padding: 0 0.15rem 0.25rem; border-radius: inherit; cursor: pointer }
+.wedge-card { display: grid; align-content: end; justify-items: center; gap: 0.1rem; width: 100%; height: 100%; padding: 0 0 0.25rem; border-radius: inherit; cursor: pointer }
+.wedge-card { border-inline: 3px solid transparent }
+.hinged-before { border-left-color: var(--blame) }
+.hinged-after { border-right-color: var(--blame) }
 .wedge-card svg { width: 100%; height: auto; overflow: visible }
 .wedge-card text { fill: #2c4d7c; font-size: 22px; font-weight: 700; text-anchor: middle; dominant-baseline: central }
 .size { font-size: 0.75rem; color: var(--faint); white-space: nowrap }

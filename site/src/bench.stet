@@ -1,6 +1,7 @@
 // The two rows of cards: the wedges that are in the arch, and those that are still in the pile.
 import icons { Icon }
 import extra/sortable
+import ./attempt
 import ./blocks { Snow }
 import ./game
 import ./layout { Placed }
@@ -24,14 +25,21 @@ pub view Bench() {
   </div>
 }
 
+fn is_blamed(joint: Int) -> Bool {
+  (attempt.collapse?.hinges else []).any(it => it.joint == joint)
+}
+
 view LaidCard(placed: Placed) {
   live letter = layout.letter(placed.id)
+  live position = plan.order.position_of(placed.id)
 
   <button
     class="plain wedge-card"
     id="wedge-{placed.id}"
     aria-label="Flip {@letter}"
     aria-describedby="size-{placed.id}"
+    class.hinged-before={@position is some(at) and is_blamed(at)}
+    class.hinged-after={@position is some(at) and is_blamed(at + 1)}
     aria-pressed={placed.is_flipped}
     on.click={game.flip(placed.id)}
   >

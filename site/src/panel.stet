@@ -19,7 +19,11 @@ pub view Panel() {
 }
 
 live advice = if attempt.crossing is some(it) {
-  if attempt.is_over { words.outcome(it, game.par) } else { "They’re crossing. Watch the line." }
+  if attempt.is_over or attempt.collapse is not none {
+    words.outcome(it, game.par)
+  } else {
+    "They’re crossing. Watch the line."
+  }
 } else {
   match forces.at_rest {
     none => words.advice(game.crevasse, plan.built, plan.fit)

@@ -3,10 +3,14 @@
 
 .block { transition: transform var(--settle) }
 .block text { fill: #3d6396; font-size: 16px; transition: transform var(--settle), fill var(--settle) }
-.landed .block text { fill: var(--ink); font-size: 13px }
+.landed .block text { fill: var(--ink); stroke: rgb(11 21 48 / 0.55); stroke-width: 3; paint-order: stroke; font-size: 13px }
 
 .aim { color: var(--amber); pointer-events: none }
 .aim.near { color: var(--mint) }
 .ring { fill: currentColor; fill-opacity: 0.25; stroke: currentColor; stroke-width: 2.5; stroke-dasharray: 6 4.47 }
 .tip { fill: currentColor; stroke: var(--night); stroke-width: 1.5; transition: transform var(--settle) }
 .ghost { opacity: 0.5; pointer-events: none }
+
+/* A collapse is moved frame by frame, and the wreck has letters of its own. */
+.falling .block { transition: none }
+.falling .block text { fill: #3d6396; stroke: none; transform: none !important }

@@ -2,9 +2,10 @@
 import ./arch { Block }
 import ./attempt
 import ./blocks { Snow }
-import ./climbers { Climbers }
+import ./fall
+import ./party { Party }
 import ./forces { ThrustLine }
-import ./walk
+import ./wreck
 import ./crevasse
 import ./game
 import ./layout
@@ -21,12 +22,21 @@ live far_face = if plan.fit.lands {
   game.crevasse.seat.joint(game.crevasse.thickness)
 }
 
+live has_let_go = attempt.collapse is not none and attempt.fall_seconds > fall.folding_seconds
+
+live stances = if attempt.collapse is some(collapse) {
+  fall.stances(plan.built, collapse.hinges, attempt.fall_seconds)
+} else {
+  plan.built.blocks.map(spot.stance_of)
+}
+
 pub view Scene() {
   live seat = spot.at(game.crevasse.seat.x, game.crevasse.seat.y)
 
   <svg
     class="scene"
     class.landed={plan.fit.lands}
+    class.falling={attempt.collapse is not none}
     viewBox="{@frame.corner.pair()} {@frame.size.pair()}"
     role="img"
     aria-label="The crevasse, and an arch of {plan.built.blocks.size.with_noun("block", "blocks")}"
@@ -35,38 +45,32 @@ pub view Scene() {
     <scenery.Chasm near={spot.Spot {}} far={@seat}/>
     <scenery.Ledge face={plan.built.joints[0]} is_far={false}/>
     <scenery.Ledge face={@far_face} is_far={true}/>
+    if @has_let_go { <wreck.Outline built={plan.built}/> }
     <Party/>
-    for block in plan.built.blocks { <Laid block={block} stance={spot.stance_of(block)}/> }
+    for i, block in plan.built.blocks { <Laid block={block} stance={@stances[i]}/> }
     if plan.next_block is some(block) {
       <g class="ghost" key={block.id}><Laid block={block} stance={spot.stance_of(block)}/></g>
     }
-    <ThrustLine/>
+
+    // The line belongs to the arch as it stood, so it's left out while the arch folds.
+    if attempt.collapse is none or attempt.fall_seconds < 0.6 or @has_let_go { <ThrustLine/> }
+    if attempt.collapse is some(collapse) {
+      <wreck.Hinges built={plan.built} hinges={collapse.hinges} seconds={attempt.fall_seconds}/>
+    }
     if not plan.fit.lands { <Aim seat={@seat}/> }
   </svg>
 }
 
-view Party() {
-  live ground = plan.built.joints.map(joint => spot.of(joint.top))
-  live step = if attempt.crossing is none { -walk.run_up } else { attempt.step }
-  live figures = walk.figures(@ground, game.crevasse.party, @step)
-  live picket = @ground[0] - spot.Spot { x: 175.0 }
-  live walked =
-    @ground.filter(top => attempt.crossing is not none and top.x < @figures[2].feet.x - 30.0)
-
-  <Climbers
-    figures={@figures}
-    party={game.crevasse.party}
-    trail={([@picket] + @walked).map(it => it - spot.Spot { y: 1.5 })}
-    is_cheering={attempt.is_over and attempt.crossing?.margin() is not none}
-  />
-}
-
 view Laid(block: Block, stance: Stance) {
+  // A falling block fades into the dark.
+  live opacity = (3.0 - (stance.at.y - spot.stance_of(block).at.y) / 120.0).clamp(0.0, 1.0)
+
   // The letters move under an arch that has landed, to be out of the thrust line's way.
   live label_drop = if plan.fit.lands { game.crevasse.thickness / 20 + 13 } else { 0 }
 
   <g
     class="block"
+    style.opacity="{@opacity}"
     style.transform="translate({stance.at.x}px, {stance.at.y}px) rotate({stance.degrees}deg)"
   >
     <Snow wedge={block.wedge} thickness={game.crevasse.thickness} is_flipped={block.is_flipped}/>

@@ -1,0 +1,39 @@
+// Puts the climbers in the picture, wherever the attempt has got to.
+import ./attempt
+import ./climbers { Climbers }
+import ./fall
+import ./game
+import ./plan
+import ./spot { Spot }
+import ./walk
+
+// The picket that holds the rope is this many centimeters back from the edge.
+const picket_distance = 175.0
+
+live ground = plan.built.joints.map(joint => spot.of(joint.top))
+live step = if attempt.crossing is none { -walk.run_up } else { attempt.step }
+live standing = walk.figures(@ground, game.crevasse.party, @step)
+
+live figures = if attempt.collapse is some(collapse) {
+  fall.figures(plan.built, collapse.hinges, @standing, attempt.fall_seconds)
+} else {
+  @standing
+}
+
+// The rope lies on the snow that the last climber has passed, for as long as that snow is there.
+live trail = if attempt.crossing is none or @figures[2].feet.x < @ground[0].x {
+  []
+} else if attempt.collapse is not none and attempt.fall_seconds > fall.folding_seconds {
+  [@ground[0]]
+} else {
+  @ground.filter(top => top.x < @figures[2].feet.x - 30.0)
+}
+
+pub view Party() {
+  <Climbers
+    figures={@figures}
+    party={game.crevasse.party}
+    trail={([@ground[0] - Spot { x: picket_distance }] + @trail).map(it => it - Spot { y: 1.5 })}
+    is_cheering={attempt.is_over and attempt.crossing is not none and attempt.margin is not none}
+  />
+}

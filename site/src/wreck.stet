@@ -1,0 +1,35 @@
+// The marks of a collapse: the four hinges, the cracks that open at them, and where the arch was.
+import ./arch { Arch }
+import ./fall { Fold }
+import ./layout
+import ./spot { Spot }
+import ./thrust { Corner }
+
+pub view Hinges(built: Arch, hinges: [Corner], seconds: F64) {
+  // Once the blocks have let go, the marks go back to the outline that they leave behind.
+  live has_let_go = seconds > fall.folding_seconds
+  live fold = Fold(hinges, if @has_let_go { 0.0 } else { seconds })
+
+  <g class="wreck">
+    for i, hinge in hinges key i {
+      pivot = @fold.pivot(i)
+      <g class="hinge" data-joint="{hinge.joint}">
+        <polygon points={spot.points(@fold.crack(built, i))}/>
+        <circle class="pulse" cx={pivot.x} cy={pivot.y} r="13"/>
+        <circle class="pin" cx={pivot.x} cy={pivot.y} r="6"/>
+      </g>
+    }
+  </g>
+}
+
+pub view Outline(built: Arch) {
+  <g class="outline">
+    for i, block in built.blocks {
+      (left, right) = (built.joints[i], built.joints[i + 1])
+      stance = spot.stance_of(block)
+      label = stance.at + Spot { y: F64(built.thickness) / 20.0 + 13.0 }.turned(stance.degrees)
+      <polygon points={spot.points([left.top, right.top, right.under, left.under].map(spot.of))}/>
+      <text x={label.x} y={label.y}>{layout.letter(block.id)}</text>
+    }
+  </g>
+}

@@ -1,0 +1,55 @@
+import test_tabs { becomes_true, css, open_tab, wait }
+import ./charted
+import ./helpers { advice, cross, drawn_word, lay, number_in, travel }
+
+with test_tabs
+
+test "a collapse is marked at the joints that were blamed, in the picture, the words and the cards" {
+  tab = open_tab("/")
+  travel(tab, 2)
+  cross(tab, "FEADCB")
+  expect advice(tab) == "Their weight opened it at the near ledge, E–A, D–C and the far ledge."
+  expect tab.texts(css(".hinged-before text")) == ["F", "A", "C"]
+  expect tab.texts(css(".hinged-after text")) == ["E", "D", "B"]
+
+  second = charted.crevasses[1]
+  joints = second.build(second.layout_of("FEADCB")).joints
+  expect tab.count(css(".hinge")) == 4
+  for (joint, corner) in [
+    (0, joints[0].top),
+    (2, joints[2].under),
+    (4, joints[4].top),
+    (6, joints[6].under),
+  ] {
+    pin = css(".hinge[data-joint='{joint}'] .pin")
+    expect Spot { x: number_in(tab, pin, "cx"), y: number_in(tab, pin, "cy") } == spot.of(corner)
+  }
+
+  tab.click("Back to the arch")
+  expect tab.count(css(".hinge")) == 0 and drawn_word(tab) == "FEADCB"
+}
+
+test "nothing is blamed until the climbers get there, and the blocks fold before they fall" {
+  tab = open_tab("/")
+  tab.set_frame_rate(10)
+  travel(tab, 2)
+  lay(tab, "FEADCB")
+  tab.click("Send the climbers")
+  wait(1s)
+  expect tab.count(css(".hinge")) == 0 and tab.count(css(".escapes")) == 0
+  expect becomes_true(20s, () => tab.count(css(".hinge")) == 4)
+  expect tab.count(css(".outline")) == 0 and tab.count(css(".escapes")) == 1
+  wait(5s)
+  expect tab.count(css(".outline")) == 1 and tab.is_visible("Back to the arch")
+}
+
+test "an arch that can't carry itself says so, and falls before anyone is on it" {
+  tab = open_tab("/")
+  travel(tab, 3)
+  lay(tab, "FBeaCD")
+  expect advice(tab)
+    == "It lands, but no thrust line fits inside it. It can’t even carry its own weight."
+  tab.click("Send the climbers")
+  tab.click("Skip to the end")
+  expect advice(tab).starts_with("Its own weight opened it at ")
+}
