@@ -25,12 +25,10 @@ pub live margin = @tried?.margin()
 // The last tested step that the climbers have reached.
 pub live tested_step = @step.floor().to_int_clamped(0, @tried?.final_step() else 0)
 
+pub live is_at_end = @crossing is some(it) and @step >= last_drawn_step(it)
+
 // The collapse, from the moment that the climbers reach it.
-pub live collapse = if @crossing is some(it) and @step >= last_drawn_step(it) {
-  it.collapse
-} else {
-  none
-}
+pub live collapse = if @is_at_end { @crossing?.collapse } else { none }
 
 pub fn start() {
   @latest = game.crevasse.cross(game.order)
@@ -50,6 +48,13 @@ pub fn finish() {
   @fall_seconds = fall.total_seconds
   @is_over = true
   if @margin is some(margin) { game.record_crossing(margin) }
+}
+
+// Shows one step of a crossing that's over. A collapse is held at the moment before it comes apart.
+pub fn rewind_to(wanted: Int) {
+  it = @tried else return
+  @step = F64(min(wanted, it.final_step()))
+  @fall_seconds = fall.folding_seconds
 }
 
 fn last_drawn_step(it: Crossing) -> F64 {

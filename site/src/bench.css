@@ -4,7 +4,7 @@ h3 small { font-size: 0.78rem; font-weight: 400; letter-spacing: 0; text-transfo
 
 section :global(.sortable) { display: flex; flex-wrap: wrap; gap: 0.35rem; min-height: 4.9rem; margin: 0; padding: 0; border-radius: var(--radius) }
 section :global(.sortable:not(:has(li))) { outline: 1px dashed var(--edge); outline-offset: -1px }
-section :global(.sortable-row) { position: relative; display: block; width: 5.8rem; height: 4.9rem; padding: 0; background: var(--panel); border: 1px solid var(--edge) }
+section :global(.sortable-row) { position: relative; display: block; width: calc((100% - 2.9rem) / 9); min-width: 4.2rem; max-width: 6.2rem; height: 4.9rem; padding: 0; background: var(--panel); border: 1px solid var(--edge) }
 section :global(.sortable-row:hover) { border-color: var(--faint) }
 .arch-row :global(.sortable-row) { background: #22376e }
 
@@ -25,7 +25,7 @@ section :global(.sortable-handle) { left: 0; padding: 0.2rem 0.45rem; opacity: 0
 
 @media (max-width: 899px) {
   section :global(.sortable) { min-height: 4.2rem }
-  section :global(.sortable-row) { width: calc((100% - 1.4rem) / 5); max-width: 5.8rem; height: 4.2rem }
-  .size { font-size: 0.68rem }
-  .size b { font-size: 0.8rem }
+  section :global(.sortable-row) { width: calc((100% - 1.4rem) / 5); min-width: 0; max-width: 5.8rem; height: 4.2rem }
+  .size { font-size: 0.62rem }
+  .size b { font-size: 0.76rem }
 }

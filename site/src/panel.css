@@ -1,4 +1,4 @@
-.panel { display: flex; flex-direction: column; gap: 0.6rem }
+.panel { display: flex; flex-direction: column; gap: 0.4rem }
 .checks { display: grid; grid-template-columns: 1fr 1fr; gap: 0.5rem; margin: 0 }
 .checks > div { padding: 0.5rem 0.7rem; background: var(--panel); border: 1px solid var(--edge); border-radius: var(--radius) }
 .checks dt { display: flex; justify-content: space-between; font-size: 0.75rem; font-weight: 700; letter-spacing: 0.12em; text-transform: uppercase; color: var(--ink) }
@@ -10,5 +10,16 @@
 .advice { flex: 1; min-height: 2.7em; margin: 0; line-height: 1.35 }
 .buttons { display: flex; gap: 0.5rem }
 .buttons > :last-child { flex: 1 }
-.buttons button { min-height: 2.7rem; font-size: 1rem; font-weight: 700 }
-.verdict { display: flex; align-items: center; justify-content: space-between; margin: 0; font: 600 1.5rem/1.2 var(--font-heading) }
+.buttons button { min-height: 2.5rem; font-size: 1rem; font-weight: 700 }
+.verdict { display: flex; align-items: center; justify-content: space-between; margin: 0; font: 600 1.35rem/1.2 var(--font-heading) }
+
+/* The panel keeps one height, so that the picture doesn't jump when a crossing starts. */
+@media (min-width: 900px) {
+  .panel { min-height: 13.2rem }
+}
+
+@media (max-width: 899px) {
+  .checks dd { display: flex; gap: 0.4rem; align-items: baseline }
+  .checks b { font-size: 1.2rem; white-space: nowrap }
+  .buttons { position: sticky; bottom: 0.5rem }
+}

@@ -3,6 +3,7 @@ import icons { Icon }
 import ./attempt
 import ./charted
 import ./journal
+import ./replay { Replay }
 import ./route { StarRow }
 import ./crevasse
 import ./forces
@@ -12,7 +13,12 @@ import ./words
 
 pub view Panel() {
   <aside class="panel">
-    if attempt.crossing is not none { <Outcome/> } else { <Checks/> }
+    if attempt.crossing is some(it) {
+      <Outcome/>
+      <Replay shown={it}/>
+    } else {
+      <Checks/>
+    }
     <p class="advice" role="status">{@advice}</p>
     <Buttons/>
   </aside>
@@ -22,7 +28,7 @@ live advice = if attempt.crossing is some(it) {
   if attempt.is_over or attempt.collapse is not none {
     words.outcome(it, game.par)
   } else {
-    "They’re crossing. Watch the line."
+    "If the line can’t stay in the snow, the arch will hinge open."
   }
 } else {
   match forces.at_rest {
@@ -74,8 +80,8 @@ view Buttons() {
 
 view Outcome() {
   <h3 class="verdict">
-    if attempt.margins.get(attempt.tested_step) is some(margin) and not attempt.is_over {
-      "{margin} mm to spare"
+    if not attempt.is_over and attempt.collapse is none {
+      "Crossing…"
     } else if attempt.margin is some(margin) {
       "All three across"
       <StarRow count={journal.score(margin, game.par).stars}/>

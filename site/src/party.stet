@@ -34,6 +34,6 @@ pub view Party() {
     figures={@figures}
     party={game.crevasse.party}
     trail={([@ground[0] - Spot { x: picket_distance }] + @trail).map(it => it - Spot { y: 1.5 })}
-    is_cheering={attempt.is_over and attempt.crossing is not none and attempt.margin is not none}
+    is_cheering={attempt.is_at_end and attempt.collapse is none}
   />
 }

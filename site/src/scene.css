@@ -14,3 +14,7 @@
 /* A collapse is moved frame by frame, and the wreck has letters of its own. */
 .falling .block { transition: none }
 .falling .block text { fill: #3d6396; stroke: none; transform: none !important }
+
+@media (max-width: 599px) {
+  .landed .block text { font-size: 20px }
+}

@@ -41,7 +41,7 @@ pub view Scene() {
     role="img"
     aria-label="The crevasse, and an arch of {plan.built.blocks.size.with_noun("block", "blocks")}"
   >
-    <scenery.Backdrop seed={game.number}/>
+    <g transform="translate(0 {@seat.y / 2.0})"><scenery.Backdrop seed={game.number}/></g>
     <scenery.Chasm near={spot.Spot {}} far={@seat}/>
     <scenery.Ledge face={plan.built.joints[0]} is_far={false}/>
     <scenery.Ledge face={@far_face} is_far={true}/>

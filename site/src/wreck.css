@@ -16,3 +16,7 @@ text { fill: var(--ink); stroke: rgb(11 21 48 / 0.55); stroke-width: 3; paint-or
 }
 
 @keyframes emerge { from, 30% { opacity: 0 } }
+
+@media (max-width: 599px) {
+  text { font-size: 20px }
+}
