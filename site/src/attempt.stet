@@ -18,7 +18,7 @@ pub var is_over = false
 live tried = if @latest_version == game.version { @latest } else { none }
 
 // A wedge that's being dragged makes another arch, which the attempt says nothing about.
-pub live crossing = if plan.order == game.order { @tried } else { none }
+pub live crossing = if plan.is_moving { none } else { @tried }
 pub live margins = @tried?.margins() else []
 pub live margin = @tried?.margin()
 

@@ -70,7 +70,7 @@ view Buttons() {
     // is ignored, since the button would mean something else by then.
     <button
       class.primary={@next != :skip}
-      disabled={not plan.fit.lands}
+      disabled={not plan.fit.lands or plan.is_moving}
       on.click={if event.click_count < 2 { do_next() }}
     >
       {@next.label}

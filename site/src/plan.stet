@@ -1,7 +1,9 @@
 // The arch as it's shown. While a wedge is being dragged, that's the arch that dropping it would
 // make, and the player's own isn't changed until the drop.
 import extra/sortable
+import ./arch
 import ./game
+import ./spot { Spot }
 import ./layout { Layout, Placed }
 
 pub const arch_row = 0
@@ -23,7 +25,44 @@ fn after(move: sortable.Move<Int>) -> Layout {
   moved
 }
 
-pub live order = if @board.planned is some(move) { after(move) } else { game.order }
+// A block that's being dragged in the picture, and the position that it would be dropped in.
+pub data Grip { id: Int, position: Int }
+
+pub var grip: Grip? = none
+
+// Moves the block to whichever position would put it nearest to the pointer.
+pub fn hold(id: Int, pointer: Spot) {
+  positions = List.filled_by(game.order.chain.size, position => Int(position))
+  nearest = positions.min_by(position => {
+    block = game.crevasse.build(moved_to(id, position)).blocks[position]
+    arch.whole((spot.stance_of(block).at - pointer).length())
+  })
+
+  @grip = nearest.map(position => Grip { id, position })
+}
+
+pub fn drop() {
+  game.rearrange(@order)
+  let_go()
+}
+
+pub fn let_go() { @grip = none }
+
+fn moved_to(id: Int, position: Int) -> Layout {
+  var moved = game.order
+  moved.put(id, position)
+  moved
+}
+
+pub live order = if @grip is some(held) {
+  moved_to(held.id, held.position)
+} else if @board.planned is some(move) {
+  after(move)
+} else {
+  game.order
+}
+
+pub live is_moving = @order != game.order
 pub live built = game.crevasse.build(@order)
 pub live fit = game.crevasse.fit(@built)
 
@@ -33,7 +72,7 @@ var pointed_at: Int? = none
 pub fn point_at(id: Int?) { @pointed_at = id }
 
 // Where that wedge would go if it were added.
-pub live next_block = if @pointed_at is some(id) and not @board.is_pressed {
+pub live next_block = if @pointed_at is some(id) and not @board.is_pressed and not @fit.lands {
   var longer = copy @order
   if longer.add(Placed { id }) { game.crevasse.build(longer).blocks.last() } else { none }
 } else {

@@ -1,7 +1,9 @@
 .scene { position: absolute; inset: 0; width: 100%; height: 100%; overflow: visible; user-select: none }
 .scene text { text-anchor: middle; dominant-baseline: central; font-weight: 700 }
 
-.block { transition: transform var(--settle) }
+.block { transition: transform var(--settle); cursor: pointer; touch-action: none }
+.block:hover, .held { --snow: #fff0cf }
+.held { cursor: grabbing }
 .block text { fill: #3d6396; font-size: 16px; transition: transform var(--settle), fill var(--settle) }
 .landed .block text { fill: var(--ink); stroke: rgb(11 21 48 / 0.55); stroke-width: 3; paint-order: stroke; font-size: 13px }
 
@@ -12,7 +14,7 @@
 .ghost { opacity: 0.5; pointer-events: none }
 
 /* A collapse is moved frame by frame, and the wreck has letters of its own. */
-.falling .block { transition: none }
+.falling .block { transition: none; pointer-events: none }
 .falling .block text { fill: #3d6396; stroke: none; transform: none !important }
 
 @media (max-width: 599px) {

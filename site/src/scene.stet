@@ -1,4 +1,6 @@
 // The picture of the crevasse and the arch.
+import page
+import extra/sortable/dragging
 import ./arch { Block }
 import ./attempt
 import ./blocks { Snow }
@@ -11,7 +13,7 @@ import ./game
 import ./layout
 import ./plan
 import ./scenery
-import ./spot { Stance }
+import ./spot { Spot, Stance }
 
 live frame = spot.frame_around(game.crevasse.build(game.crevasse.layout_of(game.crevasse.guide)))
 
@@ -30,6 +32,36 @@ live stances = if attempt.collapse is some(collapse) {
   plan.built.blocks.map(spot.stance_of)
 }
 
+// The block that this press has dragged. It's kept after the drop, since a click may follow that.
+var dragged: Int? = none
+
+live drag = dragging.drag<Int>(
+  on.lift: lift(value),
+  on.follow: follow_pointer(),
+  on.drop: plan.drop(),
+  on.cancel: plan.let_go(),
+)
+
+fn lift(id: Int) {
+  @dragged = id
+  follow_pointer()
+}
+
+task cancel_on_escape {
+  run while @drag.is_lifted
+
+  await Window.wait_for_key("Escape")
+  @drag.stop()
+  plan.let_go()
+}
+
+fn follow_pointer() {
+  id = @dragged else return
+  box = page.rect(".scene") else return
+  offset = Spot { x: @drag.pointer.x - box.x, y: @drag.pointer.y - box.y }
+  plan.hold(id, @frame.spot_at(offset, Spot { x: box.width, y: box.height }))
+}
+
 pub view Scene() {
   live seat = spot.at(game.crevasse.seat.x, game.crevasse.seat.y)
 
@@ -38,11 +70,12 @@ pub view Scene() {
     class.landed={plan.fit.lands}
     class.falling={attempt.collapse is not none}
     viewBox="{@frame.corner.pair()} {@frame.size.pair()}"
+    on.touchmove={if @drag.is_lifted { event.prevent_default() }}
     role="img"
     aria-label="The crevasse, and an arch of {plan.built.blocks.size.with_noun("block", "blocks")}"
   >
     <g transform="translate(0 {@seat.y / 2.0})"><scenery.Backdrop seed={game.number}/></g>
-    <scenery.Chasm near={spot.Spot {}} far={@seat}/>
+    <scenery.Chasm near={Spot {}} far={@seat}/>
     <scenery.Ledge face={plan.built.joints[0]} is_far={false}/>
     <scenery.Ledge face={@far_face} is_far={true}/>
     if @has_let_go { <wreck.Outline built={plan.built}/> }
@@ -68,8 +101,16 @@ view Laid(block: Block, stance: Stance) {
   // The letters move under an arch that has landed, to be out of the thrust line's way.
   live label_drop = if plan.fit.lands { game.crevasse.thickness / 20 + 13 } else { 0 }
 
+  // The cards are the way to do the same by the keys, or with a screen reader.
   <g
     class="block"
+    role="presentation"
+    class.held={plan.grip?.id == block.id}
+    on.pointerdown={
+      @dragged = none
+      @drag.begin(block.id, event.handle)
+    }
+    on.click={if @dragged is none { game.flip(block.id) }}
     style.opacity="{@opacity}"
     style.transform="translate({stance.at.x}px, {stance.at.y}px) rotate({stance.degrees}deg)"
   >
@@ -78,8 +119,8 @@ view Laid(block: Block, stance: Stance) {
   </g>
 }
 
-// The ring that the middle of the last face has to end in, and the way from there to it.
-view Aim(seat: spot.Spot) {
+// The ring that the middle of the last face has to end in, and where that middle is now.
+view Aim(seat: Spot) {
   live end = spot.at(plan.built.end.x, plan.built.end.y)
 
   <g class="aim" class.near={plan.fit.is_near}>

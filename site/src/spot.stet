@@ -43,6 +43,12 @@ pub fn outline(wedge: Wedge, thickness: Int) -> List<Spot> {
 // The part of the world that has to be in the picture.
 pub data Frame { corner: Spot, size: Spot }
 
+// The spot that's at this offset in a box, when the frame is drawn as large as fits in its middle.
+pub fn Frame.spot_at(self, offset: Spot, box: Spot) -> Spot {
+  scale = min(box.x / @size.x, box.y / @size.y)
+  @corner + @size / 2.0 + (offset - box / 2.0) / scale
+}
+
 // Leaves room for the climbers on each ledge and on the crown, and for some of the crevasse.
 pub fn frame_around(built: Arch) -> Frame {
   tops = built.joints.map(joint => of(joint.top))

@@ -1,0 +1,40 @@
+import test_tabs { BrowserTab, css, open_tab, wait }
+import ./helpers { drawn_word }
+
+with test_tabs
+
+fn block(letter: Str) -> Text { css(".scene > .block", text: letter) }
+
+test "a block in the picture is flipped by a click, and moved by a drag that doesn't flip it" {
+  tab = open_tab("/")
+  tab.drag(block("C"), block("A"))
+  expect drawn_word(tab) == "DAC" and tab.texts(css(".arch-row text")) == ["D", "A", "C"]
+  wait(1s)
+  tab.click(block("A"))
+  expect drawn_word(tab) == "DaC"
+}
+
+// Presses on one block and moves the pointer over another, without letting go.
+fn carry(tab: BrowserTab, from: Str, to: Str) {
+  target = tab.bounding_box(block(to))
+  tab.hover(block(from))
+  tab.pointer_down()
+  tab.point_at(css("html"), target.x + target.width / 2.0, target.y + target.height / 2.0)
+  wait(1s)
+}
+
+test "a drag in the picture shows the new arch, and Escape puts the old one back" {
+  tab = open_tab("/")
+  carry(tab, "A", "C")
+  expect drawn_word(tab) == "ACD" and tab.texts(css(".arch-row text")) == ["C", "D", "A"]
+  tab.press("escape")
+  tab.pointer_up()
+  expect drawn_word(tab) == "CDA"
+}
+
+test "a block that has slid under the pointer isn't flipped by the drop" {
+  tab = open_tab("/")
+  carry(tab, "A", "C")
+  tab.pointer_up()
+  expect drawn_word(tab) == "ACD" and tab.texts(css(".arch-row text")) == ["A", "C", "D"]
+}
