@@ -48,20 +48,26 @@ body { background: var(--night); color: var(--ink) }
 .game > header h1 { font: 600 0.72rem var(--font-sans); letter-spacing: 0.18em; text-transform: uppercase; color: var(--amber) }
 .game > header h2 { font: 600 1.9rem/1.15 var(--font-heading); color: var(--ink) }
 .game > header p { margin: 0; color: #dbe5fb }
-.count { margin-right: 0.5rem; opacity: 0.6 }
+.game > header .loads { font-size: 0.8rem; color: #c3d1f0 }
+.count { opacity: 0.6 }
 
 @media (min-width: 900px) {
-  .game > header { margin-bottom: -4.5rem }
+  .game > header { margin-bottom: -5.8rem }
 }
 
 .dock { z-index: 1; display: grid; grid-template-columns: minmax(0, 1fr) 21rem; gap: 1.25rem; padding: 0.9rem 1.5rem 1rem; background: rgb(11 21 48 / 0.9); border-top: 1px solid var(--edge) }
 
 @media (max-width: 899px) {
-  .game > header { padding: 0.75rem 0.9rem 0 }
+  .game > header { flex-wrap: wrap; gap: 0.5rem; padding: 0.75rem 0.9rem 0 }
+  .game { grid-template-rows: auto minmax(min(50vw, 70dvh), 1fr) auto }
   .game > header h2 { font-size: 1.45rem }
-  .dock { grid-template-columns: minmax(0, 1fr); gap: 0.8rem; padding: 0.8rem 0.9rem 1rem }
+  .game > header p { font-size: 0.8rem }
+  .game > header .loads { font-size: 0.72rem }
+  .dock { grid-template-columns: minmax(0, 1fr); gap: 0.6rem; padding: 0.6rem 0.9rem 0.7rem }
 }
 
 button:not(.primary, .plain, .ghost, .sortable-handle) { background: var(--panel); border-color: var(--edge) }
 button:not(.primary, .plain, .ghost, .sortable-handle):hover { background: var(--edge) }
-.tools { display: flex; gap: 0.4rem }
+dialog header { display: flex; align-items: center; justify-content: space-between }
+dialog header h2 { margin: 0; font: 600 1.6rem var(--font-heading) }
+.toasts { --toasts-inset: 4rem 1rem auto auto }

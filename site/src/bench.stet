@@ -17,7 +17,16 @@ pub view Bench() {
       </sortable.Column>
     </section>
     <section class="pile-row">
-      <h3>"Pile"<small>if game.order.spare().is_empty() { "Drop a wedge here to take it out" } else { "Click to add" }</small></h3>
+      <h3>
+        "Pile"
+        <small>
+          if game.order.spare().is_empty() {
+            "Drop a wedge here to take it out"
+          } else {
+            "Click to add"
+          }
+        </small>
+      </h3>
       <sortable.Column board={plan.board} index={plan.pile_row} label="Pile">
         view row(placed) { <SpareCard placed={placed}/> }
       </sortable.Column>

@@ -13,7 +13,7 @@ fn sawn(sizes: [(Int, Int)]) -> List<Wedge> {
 pub const crevasses: List<Crevasse> = [
   Crevasse {
     name: "The Doorstep",
-    story: "Somebody has made a start. Two more wedges will finish it.",
+    story: "Chain wedges into an arch that ends in the ring. This one needs two more.",
     pile: sawn([(110, 35), (120, 25), (90, 20), (90, 10), (80, 20)]),
     thickness: 400,
     heading: 55,

@@ -1,5 +1,6 @@
 // Which crevasse the player is at, and the arch that they're building there.
 import storage
+import extra/undo
 import ./charted
 import ./crevasse { Crevasse }
 import ./journal { Journal, Score }
@@ -11,14 +12,17 @@ pub var number = @saved.value.at.clamp(1, charted.crevasses.size)
 pub var crevasse = charted.crevasses[@number - 1]
 pub var order = saved_order(@number, @crevasse)
 
+pub var history = undo.History<Layout>.new()
+
 // This goes up whenever the arch becomes a different one.
 pub var version = 0
 
 pub live scores = @saved.value.scores
 
+pub live guide = @crevasse.layout_of(@crevasse.guide)
+
 // The margin of the guide's arch.
-pub live par = @crevasse.cross(@crevasse.layout_of(@crevasse.guide))?.margin()
-  else panic("the guide's arch doesn't stand")
+pub live par = @crevasse.cross(@guide)?.margin() else panic("the guide's arch doesn't stand")
 
 fn saved_order(at: Int, place: Crevasse) -> Layout {
   place.layout_of(@saved.value.arches.get(at) else place.opening)
@@ -28,6 +32,7 @@ pub fn go_to(next: Int) {
   @number = next
   @crevasse = charted.crevasses[next - 1]
   @order = saved_order(next, @crevasse)
+  @history.clear()
   @version += 1
   @saved.change(it => it.at = next)
 }
@@ -37,14 +42,26 @@ pub fn record_crossing(margin: Int) {
   @saved.change(it => it.record(at, score))
 }
 
-// Every change to the arch comes through here.
 fn change(make_change: fn(edit Layout)) {
   before = @order
   make_change(edit @order)
   if @order == before { return }
+  @history.record(before)
+  note_change()
+}
+
+fn note_change() {
   @version += 1
   (at, word) = (@number, @order.word())
   @saved.change(it => it.arches[at] = copy word)
+}
+
+pub fn go_back() {
+  if @history.undo(edit @order) { note_change() }
+}
+
+pub fn go_forward() {
+  if @history.redo(edit @order) { note_change() }
 }
 
 pub fn add(id: Int) { change(it => it.add(Placed { id })) }

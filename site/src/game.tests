@@ -11,7 +11,7 @@ test "each crevasse keeps its own arch, even after a reload" {
   travel(tab, 3)
   lay(tab, "FeC")
   tab.reload()
-  expect tab.texts(css("header h2")) == ["3Wrong Way Up"] and drawn_word(tab) == "FeC"
+  expect tab.texts(css("header h2")) == ["3 Wrong Way Up"] and drawn_word(tab) == "FeC"
   travel(tab, 1)
   expect (drawn_word(tab), pile(tab)) == ("", "ABCDE")
 }
@@ -51,7 +51,7 @@ test "a double click sends the climbers, and doesn't skip their crossing" {
   tab.double_click("Send the climbers")
   tab.click("Skip to the end")
   tab.click("Next crevasse")
-  expect tab.texts(css("header h2")) == ["2Thin Morning"] and pile(tab) == "ABCDEF"
+  expect tab.texts(css("header h2")) == ["2 Thin Morning"] and pile(tab) == "ABCDEF"
 }
 
 test "a journal that's been tampered with can't use a wedge twice" {

@@ -63,6 +63,18 @@ pub fn Layout.take_out(edit self, id: Int) {
 
 pub fn Layout.clear(edit self) { @chain.clear() }
 
+// The start of `goal`, up to one wedge past the part that this arch already has right.
+pub fn Layout.toward(self, goal: Layout) -> Layout {
+  var shared = 0
+  while shared < min(@chain.size, goal.chain.size) and @chain[shared] == goal.chain[shared] {
+    shared += 1
+  }
+
+  var next = goal
+  next.chain.truncate(shared + 1)
+  next
+}
+
 pub fn letter(id: Int) -> Text {
   require 0 <= id < largest_pile
 

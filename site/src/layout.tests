@@ -23,6 +23,14 @@ test "a word can't use a wedge twice, or one that isn't in the pile" {
   expect layout.spare() == [2, 3, 4]
 }
 
+test "a hint keeps what matches the goal, and lays one more" {
+  hinted = ["", "B", "CAE", "CaB", "CaD", "CaDE"].map(
+    word => Layout.from_word(word, 5).toward(Layout.from_word("CaD", 5)).word()
+  )
+
+  expect hinted == ["C", "C", "Ca", "CaD", "CaD", "CaD"]
+}
+
 type Id = Int where -1 <= it <= 5
 type Step = put(Id, Id) | flip(Id) | take_out(Id)
 

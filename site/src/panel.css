@@ -21,5 +21,6 @@
 @media (max-width: 899px) {
   .checks dd { display: flex; gap: 0.4rem; align-items: baseline }
   .checks b { font-size: 1.2rem; white-space: nowrap }
-  .buttons { position: sticky; bottom: 0.5rem }
+  .checks > div { padding-block: 0.3rem }
+  .advice { font-size: 0.85rem }
 }

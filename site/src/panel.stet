@@ -46,6 +46,8 @@ table Next | label: Str {
   go_on    | "Next crevasse"
 }
 
+live is_ready = plan.fit.lands and not plan.is_moving
+
 live next: Next = match attempt.crossing {
   none => :send
   some(_) if not attempt.is_over => :skip
@@ -53,7 +55,8 @@ live next: Next = match attempt.crossing {
   else => :rebuild
 }
 
-fn do_next() {
+pub fn do_next() {
+  if not @is_ready { return }
   match @next {
     :send => attempt.start()
     :skip => attempt.finish()
@@ -70,7 +73,7 @@ view Buttons() {
     // is ignored, since the button would mean something else by then.
     <button
       class.primary={@next != :skip}
-      disabled={not plan.fit.lands or plan.is_moving}
+      disabled={not @is_ready}
       on.click={if event.click_count < 2 { do_next() }}
     >
       {@next.label}

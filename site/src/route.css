@@ -1,6 +1,4 @@
 .route { width: min(46rem, 100vw - 1.5rem); max-width: none }
-header { display: flex; align-items: center; justify-content: space-between }
-h2 { margin: 0; font-size: 1.6rem }
 ol { display: grid; grid-template-columns: repeat(auto-fill, minmax(min(18rem, 100%), 1fr)); gap: 0.5rem; margin: 0.8rem 0 0; padding: 0; list-style: none }
 li { margin: 0 }
 li button { display: flex; gap: 0.8rem; align-items: center; width: 100%; padding: 0.7rem 0.9rem; text-align: start; background: var(--night); border: 1px solid var(--edge); border-radius: var(--radius) }

@@ -15,7 +15,7 @@ import ./plan
 import ./scenery
 import ./spot { Spot, Stance }
 
-live frame = spot.frame_around(game.crevasse.build(game.crevasse.layout_of(game.crevasse.guide)))
+live frame = spot.frame_around(game.crevasse.build(game.guide))
 
 // Once the arch has landed, the far ledge is cut or packed to meet it.
 live far_face = if plan.fit.lands {

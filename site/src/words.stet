@@ -15,6 +15,11 @@ pub fn distance(millimeters: Int) -> Text {
   if millimeters < 1000 { "{millimeters / 10} cm" } else { meters(millimeters) }
 }
 
+pub fn loads(crevasse: Crevasse) -> Text {
+  weights = listed(crevasse.party.kilograms.map(it => "{it}"))
+  "Climbers of {weights} kg, {meters(crevasse.party.rope)} apart, on {distance(crevasse.thickness)} of snow"
+}
+
 // What to do next about an arch that hasn't landed.
 pub fn advice(crevasse: Crevasse, built: Arch, fit: Fit) -> Text {
   excess = fit.bend - crevasse.bend()

@@ -1,0 +1,59 @@
+import test_tabs { css, open_tab, role }
+import ./helpers { drawn_word, lay, travel }
+
+with test_tabs
+
+test "Undo and Redo go through each change, and what they leave is saved" {
+  tab = open_tab("/")
+  expect tab.is_disabled("Undo")
+  tab.click("Flip D")
+  tab.click("Clear the arch")
+  expect drawn_word(tab) == "" and tab.is_disabled("Clear the arch")
+  tab.click("Undo")
+  expect drawn_word(tab) == "CdA"
+  tab.press("ctrl+z")
+  expect drawn_word(tab) == "CDA"
+  tab.click("Redo")
+  tab.reload()
+  expect drawn_word(tab) == "CdA"
+}
+
+test "Undo can't bring an arch from another crevasse" {
+  tab = open_tab("/")
+  tab.click("Add B")
+  travel(tab, 4)
+  tab.press("ctrl+z")
+  expect drawn_word(tab) == "" and tab.is_disabled("Undo")
+}
+
+test "a hint that takes wedges out says so, and Undo brings them back" {
+  tab = open_tab("/")
+  warning = "The guide’s arch goes another way. Undo brings yours back."
+  travel(tab, 3)
+  tab.click("Hint")
+  expect drawn_word(tab) == "F" and not tab.is_visible(warning)
+  lay(tab, "FEB")
+  tab.click("Hint")
+  expect drawn_word(tab) == "Fe" and tab.is_visible(warning)
+  tab.click("Undo")
+  expect drawn_word(tab) == "FEB"
+}
+
+test "the keys do what the help says, and nothing while it's open" {
+  tab = open_tab("/")
+  tab.press("s")
+  tab.press("?")
+  tab.press("h")
+  expect tab.is_visible(role(:dialog, "How to play"))
+  tab.press("escape")
+  expect drawn_word(tab) == "CDA"
+  for key in ["h", "h", "s", "s"] { tab.press(key) }
+  expect tab.is_visible("All three across")
+}
+
+test "each crevasse says what it has to carry" {
+  tab = open_tab("/")
+  travel(tab, 7)
+  expect tab.texts(css(".loads"))
+    == ["Climbers of 100, 150 and 120 kg, 1.2 m apart, on 32 cm of snow"]
+}
