@@ -4,12 +4,13 @@ import extra/undo
 import ./charted
 import ./crevasse { Crevasse }
 import ./journal { Journal, Score }
+import ./uncharted
 import ./layout { Layout, Placed }
 
 live saved = storage.slot("journal", Journal {})
 
-pub var number = @saved.value.at.clamp(1, charted.crevasses.size)
-pub var crevasse = charted.crevasses[@number - 1]
+pub var number = max(@saved.value.at, 1)
+pub var crevasse = crevasse_at(@number)
 pub var order = saved_order(@number, @crevasse)
 
 pub var history = undo.History<Layout>.new()
@@ -18,11 +19,14 @@ pub var history = undo.History<Layout>.new()
 pub var version = 0
 
 pub live scores = @saved.value.scores
+pub live uncharted_stops = @saved.value.stops_after(charted.crevasses.size)
 
 pub live guide = @crevasse.layout_of(@crevasse.guide)
 
 // The margin of the guide's arch.
 pub live par = @crevasse.cross(@guide)?.margin() else panic("the guide's arch doesn't stand")
+
+fn crevasse_at(at: Int) -> Crevasse { charted.crevasses.get(at - 1) else uncharted.make(at) }
 
 fn saved_order(at: Int, place: Crevasse) -> Layout {
   place.layout_of(@saved.value.arches.get(at) else place.opening)
@@ -30,7 +34,7 @@ fn saved_order(at: Int, place: Crevasse) -> Layout {
 
 pub fn go_to(next: Int) {
   @number = next
-  @crevasse = charted.crevasses[next - 1]
+  @crevasse = crevasse_at(next)
   @order = saved_order(next, @crevasse)
   @history.clear()
   @version += 1

@@ -60,3 +60,37 @@ test "a journal that's been tampered with can't use a wedge twice" {
   tab.reload()
   expect (drawn_word(tab), pile(tab)) == ("Ab", "CDE")
 }
+
+test "the hints lead across every charted crevasse and beyond, for three stars each" {
+  set_time_limit(120s)
+  tab = open_tab("/")
+  for _ in 1..=9 {
+    while tab.is_enabled("Hint") { tab.press("h") }
+    tab.click("Send the climbers")
+    tab.click("Skip to the end")
+    tab.click("Next crevasse")
+  }
+
+  tab.reload()
+  expect tab.texts(css("header h2")) == ["10 The Hollow Rift"]
+  tab.click("Route")
+  expect stars(tab, ".route") == 27 and tab.count(css(".route li")) == 10
+}
+
+test "random play never breaks the page" {
+  set_time_limit(120s)
+  tab = open_tab("/")
+  tab.set_frame_rate(4)
+  lay(tab, "CDABE")
+  tab.run_random_steps(120)
+}
+
+test "the widest crevasse fits a phone" {
+  tab = open_tab("/")
+  tab.resize(360, 740)
+  travel(tab, 8)
+  cross(tab, "IdFaEBHCG")
+  expect not tab.overflows_horizontally(css("html"))
+  expect tab.bounding_boxes(css(".scene > .block"))
+    .all(box => 0.0 < box.x and box.x + box.width < 360.0)
+}

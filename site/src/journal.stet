@@ -28,6 +28,13 @@ pub fn score(margin: Int, par: Int) -> Score {
   Score { margin, stars }
 }
 
+// The crevasses past the charted ones that the player has crossed, and the first that they haven't.
+pub fn Journal.stops_after(self, last_charted: Int) -> List<Int> {
+  var next = last_charted + 1
+  while @scores.has(next) { next += 1 }
+  (@scores.keys().filter(number => number > last_charted) + [next]).sorted()
+}
+
 pub fn Journal.record(edit self, number: Int, score: Score) {
   // A worse crossing never replaces a better one.
   claim @scores.get(number) is some(kept) and kept.margin >= score.margin

@@ -1,7 +1,6 @@
 // The panel beside the bench, which says how near the arch is to landing, and how a crossing went.
 import icons { Icon }
 import ./attempt
-import ./charted
 import ./journal
 import ./replay { Replay }
 import ./route { StarRow }
@@ -51,7 +50,7 @@ live is_ready = plan.fit.lands and not plan.is_moving
 live next: Next = match attempt.crossing {
   none => :send
   some(_) if not attempt.is_over => :skip
-  some(it) if it.collapse is none and game.number < charted.crevasses.size => :go_on
+  some(it) if it.collapse is none => :go_on
   else => :rebuild
 }
 

@@ -4,6 +4,7 @@ import widgets/dialog
 import ./arch
 import ./charted
 import ./game
+import ./uncharted
 import ./words
 
 pub view Route(on.close) {
@@ -22,6 +23,9 @@ pub view Route(on.close) {
           detail="{words.meters(arch.whole(it.seat.x))} wide, {it.pile.size} wedges"
           on.go={on.close()}
         />
+      }
+      for number in game.uncharted_stops {
+        <Stop number={number} name={uncharted.name(number)} detail="Uncharted" on.go={on.close()}/>
       }
     </ol>
   </dialog.Dialog>
