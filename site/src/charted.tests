@@ -1,3 +1,5 @@
+import ./layout { Layout, Placed }
+
 // A separate program, which worked in floating point, gave these margins in millimeters.
 const margins = [136.3, 54.2, 88.4, 80.0, 58.2, 68.3, 56.1, 67.7]
 
@@ -16,4 +18,39 @@ test "no crevasse is solved by laying the pile as it comes" {
       expect it.cross(it.layout_of("ABCDEFGHI"[..count]))?.margin() is none
     }
   }
+}
+
+data Census { landed: Int = 0, stood: Int = 0, stood_unflipped: Int = 0 }
+
+// Tries every arch that starts with `order`, and has up to `flips` more wedges flipped.
+fn survey(edit census: Census, it: Crevasse, order: Layout, flips: Int) {
+  if it.cross(order) is some(crossing) {
+    census.landed += 1
+    if crossing.collapse is none {
+      census.stood += 1
+      if order.chain.all(placed => not placed.is_flipped) { census.stood_unflipped += 1 }
+    }
+  }
+
+  for id in order.spare() {
+    for flipped in 0..=min(flips, 1) {
+      var longer = copy order
+      longer.add(Placed { id, is_flipped: flipped == 1 })
+      survey(edit census, it, longer, flips - flipped)
+    }
+  }
+}
+
+fn census_of(number: Int) -> Census {
+  var census = Census {}
+  survey(edit census, crevasses[number - 1], crevasses[number - 1].layout_of(""), 2)
+  census
+}
+
+// The same separate program made these counts.
+test "of all the arches at the first three crevasses, the right ones land and stand" {
+  set_time_limit(120s)
+  expect census_of(1) == Census { landed: 30, stood: 30, stood_unflipped: 30 }
+  expect census_of(2) == Census { landed: 94, stood: 50, stood_unflipped: 50 }
+  expect census_of(3) == Census { landed: 68, stood: 41, stood_unflipped: 0 }
 }
