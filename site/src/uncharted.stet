@@ -8,8 +8,10 @@ import ./crevasse { Crevasse }
 import ./crossing { Party }
 import ./layout { Layout, Placed }
 
-// The millimeters that the guide's arch must have to spare, so that it isn't a fluke.
+// The millimeters that the guide's arch has to spare. With less it would be a fluke, and with more
+// almost any arch that landed would stand.
 const least_margin = 20
+const greatest_margin = 55
 
 const moods: [Str] = ["Blue", "Silent", "Crooked", "Hollow", "Long", "Bitter", "Glass"]
 const places: [Str] = ["Maw", "Rift", "Throat", "Seam", "Gulf", "Cellar", "Gash", "Well", "Slot"]
@@ -26,7 +28,8 @@ pub fn make(number: Int) -> Crevasse {
 }
 
 fn is_fair(it: Crevasse) -> Bool {
-  (it.cross(it.layout_of(it.guide))?.margin() else 0) >= least_margin
+  it.cross(it.layout_of(it.guide))?.margin() is some(margin)
+    and least_margin <= margin <= greatest_margin
 }
 
 // A random arch, if it comes down about as steeply as it went up and ends at about the same height.
