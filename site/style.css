@@ -44,11 +44,11 @@ body { background: var(--night); color: var(--ink) }
 .stage { position: relative }
 .game > header { z-index: 1; display: flex; gap: 1rem; align-items: start; justify-content: space-between; padding: 1rem 1.5rem 0; pointer-events: none }
 .game > header > * { pointer-events: auto }
-.game > header hgroup { display: grid; gap: 0.1rem; text-shadow: 0 1px 8px var(--zenith) }
+.game > header hgroup { display: grid; gap: 0.1rem; text-shadow: 0 1px 3px var(--zenith), 0 0 12px var(--zenith) }
 .game > header h1 { font: 600 0.72rem var(--font-sans); letter-spacing: 0.18em; text-transform: uppercase; color: var(--amber) }
 .game > header h2 { font: 600 1.9rem/1.15 var(--font-heading); color: var(--ink) }
-.game > header p { margin: 0; color: #dbe5fb }
-.game > header .loads { font-size: 0.8rem; color: #c3d1f0 }
+.game > header p { margin: 0; color: var(--ink) }
+.game > header .loads { font-size: 0.8rem }
 .count { opacity: 0.6 }
 
 @media (min-width: 900px) {

@@ -13,7 +13,7 @@ fn sawn(sizes: [(Int, Int)]) -> List<Wedge> {
 pub const crevasses: List<Crevasse> = [
   Crevasse {
     name: "The Doorstep",
-    story: "Chain wedges into an arch that ends in the ring. This one needs two more.",
+    story: "Chain wedges into an arch that ends in the ring. Somebody has made a start.",
     pile: sawn([(110, 35), (120, 25), (90, 20), (90, 10), (80, 20)]),
     thickness: 400,
     heading: 55,
@@ -74,7 +74,7 @@ pub const crevasses: List<Crevasse> = [
   },
   Crevasse {
     name: "Heavy Packs",
-    story: "They’re carrying the whole camp, and far outweigh the blocks.",
+    story: "They’re carrying the whole camp, and weigh about as much as the arch.",
     pile: sawn([
       (70, 15), (120, 30), (110, 5), (80, 15), (60, 20), (110, 10), (90, 40), (60, 5), (120, 20),
     ]),

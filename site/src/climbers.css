@@ -2,7 +2,8 @@ path { fill: none; stroke-linecap: round; stroke-linejoin: round }
 .rope { stroke: #c6f04a; stroke-width: 1.8 }
 .picket { stroke: #c9d4e6; stroke-width: 3.5 }
 
-.climber { pointer-events: none }
+.rope, .climber { pointer-events: none }
+.turned { transform: scaleX(-1) }
 .climber-0 { --jacket: #ffc531; --gear: #e2473a }
 .climber-1 { --jacket: #e8455f; --gear: #24b3ae }
 .climber-2 { --jacket: #23c4b0; --gear: #f59b2d }

@@ -11,7 +11,9 @@ pub view Climbers(figures: [Figure], party: Party, trail: [Spot], is_cheering: B
   <path class="picket" d="M {trail[0].pair()} l -5 -20"/>
   for i, figure in figures key i {
     <g class="climber climber-{i}" transform="translate({figure.feet.pair()})">
-      <Climber figure={figure} kilograms={party.kilograms[i]} is_cheering={is_cheering}/>
+      <g class.turned={figure.faces_back}>
+        <Climber figure={figure} kilograms={party.kilograms[i]} is_cheering={is_cheering}/>
+      </g>
     </g>
   }
 }

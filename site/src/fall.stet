@@ -107,7 +107,7 @@ pub fn figures(built: Arch, hinges: [Corner], standing: [Figure], seconds: F64) 
       outward = if is_leader_over { -1.0 } else { 1.0 }
       rest = lip
         + Spot { x: outward * (30.0 + 34.0 * F64(hanging)), y: 108.0 + 24.0 * F64(hanging) }
-      Figure { feet: swing(feet, rest, falling), is_hanging: true }
+      Figure { feet: swing(feet, rest, falling), is_hanging: true, faces_back: not is_leader_over }
     } else {
       Figure { ..moved[i], feet, slope: moved[i].slope + motion.degrees }
     }

@@ -91,6 +91,6 @@ test "the widest crevasse fits a phone" {
   travel(tab, 8)
   cross(tab, "IdFaEBHCG")
   expect not tab.overflows_horizontally(css("html"))
-  expect tab.bounding_boxes(css(".scene > .block"))
+  expect tab.bounding_boxes(css(".world > .block"))
     .all(box => 0.0 < box.x and box.x + box.width < 360.0)
 }

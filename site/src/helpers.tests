@@ -3,8 +3,8 @@ import ./spot { Spot }
 
 // The arch in the picture as a word, with a small letter for each block that's drawn flipped.
 pub fn drawn_word(tab: BrowserTab) -> Text {
-  flipped = tab.texts(css(".scene > .block .flipped + text"))
-  letters = tab.texts(css(".scene > .block"))
+  flipped = tab.texts(css(".world > .block .flipped + text"))
+  letters = tab.texts(css(".world > .block"))
   letters.map(it => if flipped.has(it) { it.lower_ascii() } else { it }).join("")
 }
 

@@ -11,6 +11,7 @@
 .buttons { display: flex; gap: 0.5rem }
 .buttons > :last-child { flex: 1 }
 .buttons button { min-height: 2.5rem; font-size: 1rem; font-weight: 700 }
+.buttons .primary:disabled { color: var(--faint); background: var(--panel); opacity: 0.7 }
 .verdict { display: flex; align-items: center; justify-content: space-between; margin: 0; font: 600 1.35rem/1.2 var(--font-heading) }
 
 /* The panel keeps one height, so that the picture doesn't jump when a crossing starts. */

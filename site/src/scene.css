@@ -1,6 +1,8 @@
 .scene { position: absolute; inset: 0; width: 100%; height: 100%; overflow: visible; user-select: none }
 .scene text { text-anchor: middle; dominant-baseline: central; font-weight: 700 }
 
+.world { transition: transform var(--settle) }
+
 .block { transition: transform var(--settle); cursor: pointer; touch-action: none }
 .block:hover, .held { --snow: #fff0cf }
 .held { cursor: grabbing }

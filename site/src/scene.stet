@@ -17,6 +17,9 @@ import ./spot { Spot, Stance }
 
 live frame = spot.frame_around(game.crevasse.build(game.guide))
 
+// This goes by the player's own arch, so that the view holds still during a drag.
+live in_view = @frame.pulled_back_for(game.crevasse.build(game.order))
+
 // Once the arch has landed, the far ledge is cut or packed to meet it.
 live far_face = if plan.fit.lands {
   plan.built.joints[plan.built.blocks.size]
@@ -59,12 +62,10 @@ fn follow_pointer() {
   id = @dragged else return
   box = page.rect(".scene") else return
   offset = Spot { x: @drag.pointer.x - box.x, y: @drag.pointer.y - box.y }
-  plan.hold(id, @frame.spot_at(offset, Spot { x: box.width, y: box.height }))
+  plan.hold(id, @in_view.spot_at(offset, Spot { x: box.width, y: box.height }))
 }
 
 pub view Scene() {
-  live seat = spot.at(game.crevasse.seat.x, game.crevasse.seat.y)
-
   <svg
     class="scene"
     class.landed={plan.fit.lands}
@@ -74,24 +75,36 @@ pub view Scene() {
     role="img"
     aria-label="The crevasse, and an arch of {plan.built.blocks.size.with_noun("block", "blocks")}"
   >
-    <g transform="translate(0 {@seat.y / 2.0})"><scenery.Backdrop seed={game.number}/></g>
-    <scenery.Chasm near={Spot {}} far={@seat}/>
-    <scenery.Ledge face={plan.built.joints[0]} is_far={false}/>
-    <scenery.Ledge face={@far_face} is_far={true}/>
-    if @has_let_go { <wreck.Outline built={plan.built}/> }
-    <Party/>
-    for i, block in plan.built.blocks { <Laid block={block} stance={@stances[i]}/> }
-    if plan.next_block is some(block) {
-      <g class="ghost" key={block.id}><Laid block={block} stance={spot.stance_of(block)}/></g>
-    }
-
-    // The line belongs to the arch as it stood, so it's left out while the arch folds.
-    if attempt.collapse is none or attempt.fall_seconds < 0.6 or @has_let_go { <ThrustLine/> }
-    if attempt.collapse is some(collapse) {
-      <wreck.Hinges built={plan.built} hinges={collapse.hinges} seconds={attempt.fall_seconds}/>
-    }
-    if not plan.fit.lands { <Aim seat={@seat}/> }
+    <g
+      class="world"
+      style.transform-origin="{@frame.foot().x}px {@frame.foot().y}px"
+      style.transform="scale({@frame.size.y / @in_view.size.y})"
+    >
+      <World/>
+    </g>
   </svg>
+}
+
+view World() {
+  live seat = spot.at(game.crevasse.seat.x, game.crevasse.seat.y)
+
+  <g transform="translate(0 {@seat.y / 2.0})"><scenery.Backdrop seed={game.number}/></g>
+  <scenery.Chasm near={Spot {}} far={@seat}/>
+  <scenery.Ledge face={plan.built.joints[0]} is_far={false}/>
+  <scenery.Ledge face={@far_face} is_far={true}/>
+  if @has_let_go { <wreck.Outline built={plan.built}/> }
+  for i, block in plan.built.blocks { <Laid block={block} stance={@stances[i]}/> }
+  <Party/>
+  if plan.next_block is some(block) {
+    <g class="ghost" key={block.id}><Laid block={block} stance={spot.stance_of(block)}/></g>
+  }
+
+  // The line belongs to the arch as it stood, so it's left out while the arch folds.
+  if attempt.collapse is none or attempt.fall_seconds < 0.6 or @has_let_go { <ThrustLine/> }
+  if attempt.collapse is some(collapse) {
+    <wreck.Hinges built={plan.built} hinges={collapse.hinges} seconds={attempt.fall_seconds}/>
+  }
+  if not plan.fit.lands { <Aim seat={@seat}/> }
 }
 
 view Laid(block: Block, stance: Stance) {

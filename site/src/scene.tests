@@ -1,9 +1,9 @@
 import test_tabs { BrowserTab, css, open_tab, wait }
-import ./helpers { drawn_word }
+import ./helpers { drawn_word, lay, travel }
 
 with test_tabs
 
-fn block(letter: Str) -> Text { css(".scene > .block", text: letter) }
+fn block(letter: Str) -> Text { css(".world > .block", text: letter) }
 
 test "a block in the picture is flipped by a click, and moved by a drag that doesn't flip it" {
   tab = open_tab("/")
@@ -37,4 +37,15 @@ test "a block that has slid under the pointer isn't flipped by the drop" {
   carry(tab, "A", "C")
   tab.pointer_up()
   expect drawn_word(tab) == "ACD" and tab.texts(css(".arch-row text")) == ["A", "C", "D"]
+}
+
+test "the view pulls back for a tall arch, and its blocks can still be dragged" {
+  tab = open_tab("/")
+  travel(tab, 5)
+  lay(tab, "HgDFCEAb")
+  wait(1s)
+  expect tab.bounding_boxes(css(".world > .block")).all(box => box.y > 100.0)
+  carry(tab, "C", "D")
+  tab.pointer_up()
+  expect drawn_word(tab) == "HgCDFEAb"
 }

@@ -8,9 +8,9 @@ import ./spot { Spot }
 data Range { skyline: Text, caps: Text, shadows: Text }
 
 fn range(seed: Int, low: F64, height: F64, spacing: F64) -> Range {
-  var rng = random.new(seed), foot = Spot { x: -1600.0, y: low }
-  var skyline = "M -1600 900 L {foot.pair()}", caps = "", shadows = ""
-  while foot.x < 2200.0 {
+  var rng = random.new(seed), foot = Spot { x: -2600.0, y: low }
+  var skyline = "M -2600 900 L {foot.pair()}", caps = "", shadows = ""
+  while foot.x < 3200.0 {
     peak = Spot {
       x: foot.x + spacing * (0.6 + rng.float()),
       y: low - height * (0.5 + rng.float() / 2.0),

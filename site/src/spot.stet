@@ -40,6 +40,8 @@ pub fn outline(wedge: Wedge, thickness: Int) -> List<Spot> {
   [at(-wide, up), at(wide, up), at(narrow, -up), at(-narrow, -up)]
 }
 
+const headroom = 135.0
+
 // The part of the world that has to be in the picture.
 pub data Frame { corner: Spot, size: Spot }
 
@@ -49,11 +51,23 @@ pub fn Frame.spot_at(self, offset: Spot, box: Spot) -> Spot {
   @corner + @size / 2.0 + (offset - box / 2.0) / scale
 }
 
+// The middle of the frame's bottom edge, which stays where it is when the view pulls back.
+pub fn Frame.foot(self) -> Spot { @corner + Spot { x: @size.x / 2.0, y: @size.y } }
+
+// A larger frame of the same shape, if that's needed to show a climber on top of this arch.
+pub fn Frame.pulled_back_for(self, built: Arch) -> Frame {
+  head = (built.joints.map(joint => of(joint.top).y).min() else 0.0) - headroom
+  scale = ((@foot().y - head) / @size.y).clamp(1.0, 2.0)
+  Frame { corner: @foot().toward(@corner, scale), size: @size * scale }
+}
+
 // Leaves room for the climbers on each ledge and on the crown, and for some of the crevasse.
 pub fn frame_around(built: Arch) -> Frame {
   tops = built.joints.map(joint => of(joint.top))
   heights = tops.map(top => top.y)
-  corner = Spot { x: tops[0].x - 150.0, y: (heights.min() else 0.0) - 145.0 }
+
+  // The title is above the near ledge, so there's always some sky left there.
+  corner = Spot { x: tops[0].x - 150.0, y: min((heights.min() else 0.0) - headroom - 10.0, -270.0) }
   far_corner = Spot { x: tops[built.blocks.size].x + 150.0, y: (heights.max() else 0.0) + 165.0 }
   Frame { corner, size: far_corner - corner }
 }

@@ -11,7 +11,13 @@ const resting_distance = 46.0
 const edge_clearance = 25.0
 
 // `slope` is the ground's, clockwise in degrees, and `paces` is how far the legs have swung.
-pub data Figure { feet: Spot, slope: F64 = 0.0, paces: F64 = 0.0, is_hanging: Bool = false }
+pub data Figure {
+  feet: Spot,
+  slope: F64 = 0.0,
+  paces: F64 = 0.0,
+  is_hanging: Bool = false,
+  faces_back: Bool = false,
+}
 
 // How far across a climber is, as the calculation has it.
 pub fn x_at(near_edge: F64, party: Party, climber: Int, step: F64) -> F64 {
