@@ -1,5 +1,5 @@
 import test_tabs { BrowserTab, css, open_tab, wait }
-import ./helpers { drawn_word, lay, travel }
+import ./helpers { drawn_word, lay, number_in, travel }
 
 with test_tabs
 
@@ -48,4 +48,22 @@ test "the view pulls back for a tall arch, and its blocks can still be dragged" 
   carry(tab, "C", "D")
   tab.pointer_up()
   expect drawn_word(tab) == "HgCDFEAb"
+}
+
+// The chords of C, D and A slope at 45°, 30° and 7.5°, and are 90, 90 and 110 cm long.
+test "the blocks, the arch's end and the ring are drawn where they really are" {
+  tab = open_tab("/")
+  expect tab.attribute(css(".ring"), "r") == "25"
+  expect (number_in(tab, css(".ring"), "cx"), number_in(tab, css(".ring"), "cy")) == (435.0, -30.0)
+  expect transform(tab, block("D")) == [102.6, -86.1, -30.0]
+  expect transform(tab, css(".tip")) == [250.6, -123.0]
+}
+
+// The numbers in an element's CSS transform.
+fn transform(tab: BrowserTab, target: Str) -> List<F64> {
+  (_, rest) = (tab.attribute(target, "style") else "").cut_text("translate(")
+  (numbers, _) = (rest else "").cut(';')
+  var bare: Text = numbers
+  for unit in ["px,", "px)", "rotate(", "deg)"] { bare = bare.replace(unit, "") }
+  bare.split(' ').list().filter_map(word => word.to_float()).map(it => it.round_to(1))
 }

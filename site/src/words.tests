@@ -1,0 +1,14 @@
+import ./charted
+
+// What's said of the first crevasse's own arch, when the far ledge is moved or turned.
+fn advice_with_seat(x: F64, y: F64, heading: Int) -> Text {
+  moved = Crevasse { ..charted.crevasses[0], seat: arch.Pose { x, y, heading } }
+  built = moved.build(moved.layout_of("CDABE"))
+  advice(moved, built, moved.fit(built))
+}
+
+expect advice_with_seat(4350.0, 300.0, -45) == "It reaches, but it bends 10° too much to lie flat."
+expect advice_with_seat(4350.0, 300.0, -60) == "It reaches, but it needs 5° more bend to lie flat."
+expect advice_with_seat(3500.0, 300.0, -55) == "It runs past the ring."
+expect advice_with_seat(4350.0, -900.0, -45) == "It ends above the ring."
+expect advice_with_seat(4350.0, 1200.0, -45) == "It ends below the ring."
