@@ -4,8 +4,8 @@ import extra/undo
 import ./charted
 import ./crevasse { Crevasse }
 import ./journal { Journal, Score }
-import ./uncharted
 import ./layout { Layout, Placed }
+import ./uncharted
 
 live saved = storage.slot("journal", Journal {})
 

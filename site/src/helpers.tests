@@ -49,3 +49,14 @@ pub fn cross(tab: BrowserTab, word: Str) {
   tab.click("Send the climbers")
   tab.click("Skip to the end")
 }
+
+// The numbers in an element's CSS transform, which begins with a `translate`.
+pub fn transform(tab: BrowserTab, target: Str) -> List<F64> {
+  (_, rest) = (tab.attribute(target, "style") else "").cut_text("translate(")
+  (numbers, _) = (rest else "").cut(';')
+  var bare: Text = numbers
+  for unit in ["px,", "px)", "rotate(", "deg)"] { bare = bare.replace(unit, "") }
+  bare.split(' ').list().filter_map(word => word.to_float()).map(it => it.round_to(1))
+}
+
+pub fn block(letter: Str) -> Text { css(".world > .block", text: letter) }

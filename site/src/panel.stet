@@ -1,13 +1,13 @@
 // The panel beside the bench, which says how near the arch is to landing, and how a crossing went.
 import icons { Icon }
 import ./attempt
-import ./journal
-import ./replay { Replay }
-import ./route { StarRow }
 import ./crevasse
 import ./forces
 import ./game
+import ./journal
 import ./plan
+import ./replay { Replay }
+import ./route { StarRow }
 import ./words
 
 pub view Panel() {

@@ -3,8 +3,8 @@
 import extra/sortable
 import ./arch
 import ./game
-import ./spot { Spot }
 import ./layout { Layout, Placed }
+import ./spot { Spot }
 
 pub const arch_row = 0
 pub const pile_row = 1

@@ -31,6 +31,9 @@ test "at any step, the reading and the chart both give the line's distance from 
     expect chart_heights(tab)[step].is_near(44.0 * (1.0 - nearest / 15.0), 0.4)
   }
 
+  tab.type("Replay", "153")
+  expect tab.attribute(css(".cursor"), "d") == "M 300 0 V 44"
+
   // The near edge is at -13.6 cm, and the leader is on it at step 1.
   tab.type("Replay", "21")
   expect feet(tab, 0).x == 86.4
@@ -41,6 +44,8 @@ test "a collapse can be wound back, and can't be wound past" {
   travel(tab, 2)
   cross(tab, "FEADCB")
   last = tab.value("Replay")
+  tab.type("Replay", "0")
+  expect tab.attribute(css(".cursor"), "d") == "M 0 0 V 44"
   tab.type("Replay", "10")
   expect tab.count(css(".hinge")) == 0 and tab.is_visible("It hinged open")
   tab.type("Replay", "150")

@@ -4,16 +4,16 @@ import extra/sortable/dragging
 import ./arch { Block }
 import ./attempt
 import ./blocks { Snow }
-import ./fall
-import ./party { Party }
-import ./forces { ThrustLine }
-import ./wreck
 import ./crevasse
+import ./fall
+import ./forces { ThrustLine }
 import ./game
 import ./layout
+import ./party { Party }
 import ./plan
 import ./scenery
 import ./spot { Spot, Stance }
+import ./wreck
 
 live frame = spot.frame_around(game.crevasse.build(game.guide))
 

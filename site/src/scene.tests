@@ -1,9 +1,7 @@
 import test_tabs { BrowserTab, css, open_tab, wait }
-import ./helpers { drawn_word, lay, number_in, travel }
+import ./helpers { block, cross, drawn_word, lay, number_in, transform, travel }
 
 with test_tabs
-
-fn block(letter: Str) -> Text { css(".world > .block", text: letter) }
 
 test "a block in the picture is flipped by a click, and moved by a drag that doesn't flip it" {
   tab = open_tab("/")
@@ -59,11 +57,22 @@ test "the blocks, the arch's end and the ring are drawn where they really are" {
   expect transform(tab, css(".tip")) == [250.6, -123.0]
 }
 
-// The numbers in an element's CSS transform.
-fn transform(tab: BrowserTab, target: Str) -> List<F64> {
-  (_, rest) = (tab.attribute(target, "style") else "").cut_text("translate(")
-  (numbers, _) = (rest else "").cut(';')
-  var bare: Text = numbers
-  for unit in ["px,", "px)", "rotate(", "deg)"] { bare = bare.replace(unit, "") }
-  bare.split(' ').list().filter_map(word => word.to_float()).map(it => it.round_to(1))
+// The far face leans by 55°, so its top is 16.4 cm on from its middle and 11.5 cm above it.
+test "the far ledge moves to meet an arch that lands" {
+  tab = open_tab("/")
+  far_ledge = css(".ledge + .ledge")
+  expect transform(tab, far_ledge)[..2] == [451.4, -41.5]
+  lay(tab, "CDABE")
+  expect transform(tab, far_ledge)[..2] == [434.5, -32.0]
+}
+
+test "a collapse isn't shown on the other arch that a drag would make" {
+  tab = open_tab("/")
+  travel(tab, 2)
+  cross(tab, "FEADCB")
+  tab.press_in("Move wedge F", "space")
+  tab.press("right")
+  expect tab.count(css(".hinge")) == 0 and tab.is_disabled("Send the climbers")
+  tab.press("escape")
+  expect tab.count(css(".hinge")) == 4
 }

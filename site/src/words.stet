@@ -1,6 +1,6 @@
 // What the page says about an arch.
-import ./crevasse { Crevasse, Fit }
 import ./arch { Arch }
+import ./crevasse { Crevasse, Fit }
 import ./crossing { Crossing }
 import ./journal
 import ./layout

@@ -1,6 +1,6 @@
 import test_tabs { becomes_true, css, open_tab, wait }
 import ./charted
-import ./helpers { advice, cross, drawn_word, lay, number_in, travel }
+import ./helpers { advice, block, cross, drawn_word, lay, number_in, transform, travel }
 
 with test_tabs
 
@@ -41,6 +41,21 @@ test "nothing is blamed until the climbers get there, and the blocks fold before
   expect tab.count(css(".outline")) == 0 and tab.count(css(".escapes")) == 1
   wait(5s)
   expect tab.count(css(".outline")) == 1 and tab.is_visible("Back to the arch")
+}
+
+test "as it folds, the blocks between two hinges turn together, and the marks go with them" {
+  tab = open_tab("/")
+  travel(tab, 2)
+  cross(tab, "FEADCB")
+  marked = number_in(tab, css(".hinge[data-joint='4'] .pin"), "cy")
+  tab.type("Replay", "10")
+  standing = ["F", "E", "A", "D", "C", "B"].map(letter => transform(tab, block(letter))[2])
+  tab.type("Replay", "150")
+  folded = ["F", "E", "A", "D", "C", "B"].map(letter => transform(tab, block(letter))[2])
+  turn = List.filled_by(6, i => folded[i] - standing[i])
+  for i in [0, 2, 4] { expect turn[i].is_near(turn[i + 1], 0.15) }
+  expect turn[0] < -2.0 and turn[2] > 2.0 and turn[4] < -2.0
+  expect number_in(tab, css(".hinge[data-joint='4'] .pin"), "cy") > marked + 5.0
 }
 
 test "an arch that can't carry itself says so, and falls before anyone is on it" {
