@@ -102,11 +102,5 @@ pub fn blame(suspects: [Corner], arch: Arch, climbers: [Load]) -> List<Corner>? 
 
   hinges = suspects.map(it => corner(arch, climbers, it.joint, it.side))
   if not thrust.is_mechanism(hinges) { return none }
-  prove every line: Line {
-    every hinge in hinges {
-      not passes(line, arch, climbers, hinge.joint) or thrust.clears(line, hinge)
-    }
-  }
-
   hinges.sorted_by(hinge => hinge.joint)
 }

@@ -139,7 +139,11 @@ proof fn virtual_work(line: Line, four: [Corner], turn: [Int; 4]) {
       + line.lift * (p * a.x + q * b.x + r * c.x + s * d.x)
       - line.push * (p * a.y + q * b.y + r * c.y + s * d.y)
       - line.scale * work
+
+  // The right side is negative, since all that's left of it is the weight's work.
   prove line.scale * work > 0
+
+  // But no term on the left is negative at a corner that the line clears.
   prove if clears(line, a) { p * turning(line, a) >= 0 }
   prove if clears(line, b) { q * turning(line, b) >= 0 }
   prove if clears(line, c) { r * turning(line, c) >= 0 }
