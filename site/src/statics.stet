@@ -50,11 +50,14 @@ pub spec fn holds(line: Line, arch: Arch, climbers: [Load]) -> Bool {
   every joint in 0..arch.joints.size { passes(line, arch, climbers, joint) }
 }
 
-// The hinges are ends of the arch's joints, and no line whatever passes through all of those
-// joints.
+// The hinges are four different ends of the arch's joints, in order from the near ledge. No line
+// whatever passes through all of those joints, and it's these ends that stop it, not the others.
 pub spec fn is_to_blame(hinges: [Corner], arch: Arch, climbers: [Load]) -> Bool {
   hinges.size == 4
     and (every hinge in hinges { is_corner_of(hinge, arch, climbers) })
+    and (every i in 1..4 { hinges[i - 1].joint <= hinges[i].joint })
+    and thrust.are_apart(hinges)
+    and thrust.blocks_all(hinges)
     and every line: Line {
       any hinge in hinges { not passes(line, arch, climbers, hinge.joint) }
     }

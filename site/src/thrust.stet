@@ -72,9 +72,16 @@ pub spec fn blocks_all(hinges: [Corner]) -> Bool {
   }
 }
 
+// No corner is named twice.
+pub spec fn are_apart(hinges: [Corner]) -> Bool {
+  every later in 0..hinges.size {
+    every earlier in 0..later { hinges[earlier] != hinges[later] }
+  }
+}
+
 // Whether the arch can fold at these four corners, with every joint opening and its weight sinking.
 pub fn is_mechanism(four: [Corner]) -> Bool {
-  claim if result { four.size == 4 and blocks_all(four) }
+  claim if result { four.size == 4 and are_apart(four) and blocks_all(four) }
 
   if four.size != 4 { return false }
   turn = turns(four)
