@@ -1,6 +1,8 @@
 import ./layout { Layout, Placed }
+import ./plain
 
-// A separate program, which worked in floating point, gave these margins in millimeters.
+// The millimeters that each guide's arch has to spare. The stars go by these, so they mustn't
+// drift.
 const margins = [136.3, 54.2, 88.4, 80.0, 58.2, 68.3, 56.1, 67.7]
 
 test "the guide's arch lands and stands at every crevasse" {
@@ -9,6 +11,7 @@ test "the guide's arch lands and stands at every crevasse" {
     expect it.layout_of(it.guide).word() == it.guide
     margin = it.cross(it.layout_of(it.guide))?.margin() else panic("{it.name} can't be crossed")
     expect F64(margin).is_near(margins[i], 2.0)
+    expect plain.walk(it, it.guide).margins.min() is some(best) and best.is_near(margins[i], 0.6)
   }
 }
 
