@@ -50,7 +50,8 @@ fn census_of(number: Int) -> Census {
   census
 }
 
-// The same separate program made these counts.
+// This tries arches blindly, with up to two wedges flipped. The model finds the same counts with
+// any number flipped, in survey.tests.
 test "of all the arches at the first three crevasses, the right ones land and stand" {
   set_time_limit(120s)
   expect census_of(1) == Census { landed: 30, stood: 30, stood_unflipped: 30 }

@@ -159,3 +159,62 @@ pub fn walk(it: Crevasse, word: Str) -> Walk {
 
   Walk { margins, is_over: true }
 }
+
+// An arch whose last face is parallel to the far ledge's, and ends `gap` millimeters from it.
+pub data Ending { word: Text, gap: F64 }
+
+pub fn Ending.lands(self) -> Bool { @gap <= 250.0 }
+
+// This is past the limit for landing, so that the near misses are listed too.
+const widest_gap = 300.0
+
+// Every such arch that ends near the far ledge and doesn't double back, with any wedges flipped.
+pub fn endings(it: Crevasse) -> List<Ending> {
+  var found = List<Ending>(), used = List.filled(it.pile.size, false)
+  extend(edit found, edit used, it, "", first_face(it), it.heading - it.seat.heading)
+  found
+}
+
+// Tries every way to go on from `word`, which ends at `face` with `bend` degrees still to go.
+fn extend(
+  edit found: List<Ending>,
+  edit used: List<Bool>,
+  it: Crevasse,
+  word: Str,
+  face: Face,
+  bend: Int,
+) {
+  end = (face.under + face.top) / 2.0
+  gap = (end.x - it.seat.x).hypot(end.y - it.seat.y).round()
+  if bend == 0 and gap <= widest_gap { found.push(Ending { word, gap }) }
+
+  var length_left = 0, angle_left = 0
+  for id, wedge in it.pile {
+    if not used[id] {
+      (length_left, angle_left) = (length_left + wedge.length, angle_left + wedge.angle)
+    }
+  }
+
+  if gap > F64(length_left) + widest_gap or bend.abs() > angle_left { return }
+  for id, wedge in it.pile {
+    if used[id] { continue }
+    used[id] = true
+    for (way, first_letter) in [(1, 'A'), (-1, 'a')] {
+      next = face.past(wedge.length, way * wedge.angle)
+      if next.top.x.round() <= face.top.x.round() { continue }
+      longer = "{word}{Char(u8(Int(first_letter) + id))}"
+      extend(edit found, edit used, it, longer, next, bend - way * wedge.angle)
+    }
+
+    used[id] = false
+  }
+}
+
+// slow/every-arch.sh raises this, to try them all.
+const sample_size = 150
+
+// About `sample_size` of the arches that land, spread evenly over all of them.
+pub fn sample(all: [Ending]) -> List<Text> {
+  landed = all.filter(ending => ending.lands())
+  landed.chunks(max(landed.size / sample_size, 1)).map(chunk => chunk[0].word)
+}

@@ -8,7 +8,7 @@ import ./uncharted
 
 // The two have to stop at the same position. The page pares the joints by whole millimeters and
 // rounds their ends, so its line may have up to 3 mm less to spare than the very best.
-pub fn expect_as_modeled(it: Crevasse, word: Str, crossed: Crossing) {
+fn expect_as_modeled(it: Crevasse, word: Str, crossed: Crossing) {
   (margins, walk) = (crossed.margins(), plain.walk(it, word))
   expect (word, margins.size, crossed.collapse is none) == (word, walk.margins.size, walk.is_over)
   for step, margin in margins {
@@ -66,4 +66,33 @@ test "an arch of any wedges, under any party, is crossed as the model says" (
 test "the two agree on an arch that stands only by the way that half a millimeter is rounded" {
   sizes = [(757, 8), (600, 35), (600, 5), (632, 5), (655, 5), (1038, 5)]
   expect_as_modeled_anywhere(sizes, "ABCDEF", 60, 310, Party { kilograms: [0, 92, 0], rope: 639 })
+}
+
+// How many arches land at each charted crevasse, and how many of those stand.
+const landing_counts = [30, 94, 68, 1705, 5354, 6579, 16368, 34686]
+const standing_counts = [30, 50, 41, 483, 776, 702, 1749, 2671]
+
+// At the first three crevasses, the sample is all of them.
+test "at every charted crevasse, the model's arches land, and a sample stand or fall as it says" {
+  set_time_limit(120s)
+  index = each(0..8)
+  it = charted.crevasses[index]
+  endings = plain.endings(it)
+  for ending in endings {
+    fit = it.fit(it.build(it.layout_of(ending.word)))
+    expect (ending.word, fit.lands) == (ending.word, ending.lands())
+    expect ending.gap <= F64(fit.gap) < ending.gap + 10.0
+  }
+
+  expect endings.count(ending => ending.lands()) == landing_counts[index]
+  words = plain.sample(endings)
+  var stood = 0
+  for word in words {
+    crossed = it.cross(it.layout_of(word)) else panic("{word} doesn't land")
+    expect_as_modeled(it, word, crossed)
+    if crossed.collapse is none { stood += 1 }
+  }
+
+  expect 0 < stood <= standing_counts[index]
+  if words.size == landing_counts[index] { expect stood == standing_counts[index] }
 }
