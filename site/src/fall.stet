@@ -8,7 +8,8 @@ import ./walk { Figure }
 pub const folding_seconds = 1.8
 pub const total_seconds = 4.2
 
-// The degrees that the widest hinge has opened by when the blocks let go.
+// The degrees that the widest hinge has opened by when the blocks let go, if the arch can fold so
+// far.
 const widest_opening = 20.0
 const gravity = 700.0
 
@@ -25,16 +26,42 @@ fn Motion.then_turn(self, pivot: Spot, degrees: F64) -> Motion {
 pub type Fold { hinges: List<Corner>, runs: List<Motion> }
 
 pub fn Fold.new(hinges: [Corner], seconds: F64) -> Fold {
-  opening = widest_opening * min(seconds / folding_seconds, 1.0).powi(2)
-  var fold = Fold { hinges, runs: List.filled(5, Motion {}) }
+  opening = room_to_open(hinges) * min(seconds / folding_seconds, 1.0).powi(2)
+  var fold = unopened(hinges)
 
   // The hinges' rates change as they move, so the fold is made of many small turns.
   for _ in 0..40 { fold.open_by(opening / 40.0) }
   fold
 }
 
+fn unopened(hinges: [Corner]) -> Fold { Fold { hinges, runs: List.filled(5, Motion {}) } }
+
+// Once three hinges come into line, the fourth starts to shut again, and would go on to drive its
+// blocks into each other. So the fold ends there, and this creeps up on that point.
+fn room_to_open(hinges: [Corner]) -> F64 {
+  var fold = unopened(hinges), opening = 0.0, degrees = widest_opening / 40.0
+  while opening < widest_opening and degrees > 0.0001 {
+    var further = copy fold
+    further.open_by(degrees)
+    if further.is_opening() {
+      (fold, opening) = (further, opening + degrees)
+    } else {
+      degrees /= 2.0
+    }
+  }
+
+  min(opening, widest_opening)
+}
+
+fn Fold.is_opening(self) -> Bool {
+  turns = rates(@pivots(), @hinges)
+  [0, 1, 2, 3].all(i => turns[i] * F64(@hinges[i].side.sign) >= 0.0)
+}
+
+fn Fold.pivots(self) -> List<Spot> { List.filled_by(4, i => @pivot(i)) }
+
 fn Fold.open_by(edit self, degrees: F64) {
-  pivots = List.filled_by(4, i => @pivot(i))
+  pivots = @pivots()
   turns = rates(pivots, @hinges)
   for run in 1..=3 {
     for i in reverse 0..run {
