@@ -16,9 +16,21 @@ pub type Layout { pub readonly pile_size: PileSize, pub readonly chain: List<Pla
     every earlier in 0..later { @chain[earlier].id != @chain[later].id }
   }
 
-pub fn Layout.new(pile_size: PileSize) -> Layout { Layout { pile_size, chain: [] } }
+pub fn Layout.new(pile_size: PileSize) -> Layout {
+  claim result.pile_size == pile_size and result.chain.is_empty()
 
-pub fn Layout.position_of(self, id: Int) -> Int? { @chain.find_where(placed => placed.id == id) }
+  Layout { pile_size, chain: [] }
+}
+
+pub fn Layout.position_of(self, id: Int) -> Int? {
+  claim (result is none) == (every placed in @chain { placed.id != id })
+  claim if result is some(at) { 0 <= at < @chain.size and @chain[at].id == id }
+
+  @chain.find_where(placed => placed.id == id)
+}
+
+// The rest of the wedges, in their order and each the way up that it is.
+spec fn without(chain: [Placed], id: Int) -> [Placed] { chain.filter(placed => placed.id != id) }
 
 // The wedges that are still in the pile.
 pub fn Layout.spare(self) -> List<Int> {
@@ -43,6 +55,11 @@ pub fn Layout.add(edit self, placed: Placed) -> ignorable Bool {
 // Moves a wedge to this position in the arch, whether it's in the arch already or in the pile.
 pub fn Layout.put(edit self, id: Int, position: Int) {
   claim if 0 <= id < @pile_size { @position_of(id) == position.clamp(0, @chain.size - 1) }
+  claim without(@chain, id) == without(old @chain, id) and @pile_size == old @pile_size
+
+  // It stays the same way up, and one from the pile isn't flipped.
+  claim @chain.has(Placed { id, is_flipped: true })
+    == (old @chain).has(Placed { id, is_flipped: true })
 
   if not (0 <= id < @pile_size) { return }
   placed = if @position_of(id) is some(from) { @chain.remove(from) } else { Placed { id } }
@@ -50,21 +67,45 @@ pub fn Layout.put(edit self, id: Int, position: Int) {
 }
 
 pub fn Layout.flip(edit self, id: Int) {
+  // Just that wedge is turned over, and nothing moves.
+  claim @chain.size == old @chain.size and @pile_size == old @pile_size
+  claim every i, was in old @chain {
+    @chain[i] == if was.id == id { Placed { id, is_flipped: not was.is_flipped } } else { was }
+  }
+
   position = @position_of(id) else return
   @chain[position].is_flipped = not @chain[position].is_flipped
 }
 
 pub fn Layout.take_out(edit self, id: Int) {
   claim @position_of(id) is none
+  claim @chain == without(old @chain, id) and @pile_size == old @pile_size
 
   position = @position_of(id) else return
   _ = @chain.remove(position)
 }
 
-pub fn Layout.clear(edit self) { @chain.clear() }
+pub fn Layout.clear(edit self) {
+  claim @chain.is_empty() and @pile_size == old @pile_size
+
+  @chain.clear()
+}
 
 // The start of `goal`, up to one wedge past the part that this arch already has right.
 pub fn Layout.toward(self, goal: Layout) -> Layout {
+  claim result.pile_size == goal.pile_size
+  claim result.chain.size <= goal.chain.size and result.chain == goal.chain[..result.chain.size]
+
+  // It keeps all that matches, and lays the goal's next wedge if there is one.
+  claim every count in 0..=min(@chain.size, goal.chain.size) {
+    if @chain[..count] == goal.chain[..count] {
+      result.chain.size >= min(count + 1, goal.chain.size)
+    }
+  }
+
+  // It gives away no more than that one.
+  claim every i in 0..result.chain.size - 1 { i < @chain.size and @chain[i] == result.chain[i] }
+
   var shared = 0
   while shared < min(@chain.size, goal.chain.size) and @chain[shared] == goal.chain[shared] {
     shared += 1
