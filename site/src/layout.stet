@@ -124,6 +124,8 @@ pub fn letter(id: Int) -> Text {
 
 // The arch as one word, such as "CAbD", in which a small letter is a wedge that's flipped.
 pub fn Layout.word(self) -> Text {
+  claim spells(result, @chain)
+
   letters = @chain.map(placed => if placed.is_flipped {
     letter(placed.id).lower_ascii()
   } else {
@@ -136,11 +138,36 @@ pub fn Layout.word(self) -> Text {
 // Reads what `word` wrote. Saved words can be edited by hand, so this skips any character that
 // isn't a wedge, or that names one for a second time.
 pub fn Layout.from_word(word: Str, pile_size: PileSize) -> Layout {
+  claim result.pile_size == pile_size
+  claim every written: Layout {
+    if written.pile_size == pile_size and spells(word, written.chain) {
+      result.chain == written.chain
+    }
+  }
+
   var layout = Layout(pile_size)
-  for byte in word.bytes {
+  for done, byte in word.bytes {
+    invariant layout.pile_size == pile_size
+    invariant every written: Layout {
+      if written.pile_size == pile_size and spells(word, written.chain) {
+        layout.chain == written.chain[..done]
+      }
+    }
+
     is_flipped = byte is 'a'..='z'
     layout.add(Placed { id: Int(byte) - if is_flipped { 'a' } else { 'A' }, is_flipped })
   }
 
   layout
+}
+
+spec fn spells(word: Str, chain: [Placed]) -> Bool {
+  word.size == chain.size and every i, placed in chain {
+    Int(word[i]) == placed.id + if placed.is_flipped { 'a' } else { 'A' }
+  }
+}
+
+// An arch that's saved as a word comes back the same.
+pub proof fn word_reads_back(saved: Layout) {
+  claim Layout.from_word(saved.word(), saved.pile_size) == saved
 }
