@@ -3,7 +3,7 @@ import storage
 import extra/undo
 import ./charted
 import ./crevasse { Crevasse }
-import ./journal { Journal, Score }
+import ./journal { Journal }
 import ./layout { Layout, Placed }
 import ./uncharted
 
@@ -42,8 +42,8 @@ pub fn go_to(next: Int) {
 }
 
 pub fn record_crossing(margin: Int) {
-  (at, score) = (@number, journal.score(margin, @par))
-  @saved.change(it => it.record(at, score))
+  (at, guides_margin) = (@number, @par)
+  @saved.change(it => it.record(at, margin, guides_margin))
 }
 
 fn change(make_change: fn(edit Layout)) {

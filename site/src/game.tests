@@ -31,6 +31,20 @@ test "a closer crossing earns fewer stars, and the route keeps the best" {
   expect tab.texts(css(".stop-score small")) == ["54 mm"]
 }
 
+// The guide's arch has 54 mm to spare, so the second star comes at 22 mm and the third at 44 mm.
+test "the route shows the stars that each better crossing earned, after a reload too" {
+  tab = open_tab("/")
+  travel(tab, 2)
+  for (word, earned) in [("CFDABE", 1), ("BEFADC", 2), ("FBCADE", 3)] {
+    cross(tab, word)
+    expect stars(tab, ".verdict") == earned
+    tab.reload()
+    tab.click("Route")
+    expect stars(tab, "#stop-2") == earned and stars(tab, ".route") == earned
+    tab.click("Close")
+  }
+}
+
 test "a collapse earns nothing, and nor does a crossing that's left part way" {
   tab = open_tab("/")
   tab.set_frame_rate(10)

@@ -11,9 +11,22 @@ pub data Journal { at: Int = 1, arches: Map<Int, Text> = Map(), scores: Map<Int,
 pub Journal is Json
 
 // The least margin that earns this many stars, where the guide's arch has a margin of `par`.
-pub fn margin_for(stars: Stars, par: Int) -> Int { (par * 2 * (stars - 1)).ceil_div(5) }
+pub fn margin_for(stars: Stars, par: Int) -> Int {
+  claim if stars == 2 { 5 * (result - 1) < 2 * par <= 5 * result }
+  claim if stars == 3 { 5 * (result - 1) < 4 * par <= 5 * result }
+
+  (par * 2 * (stars - 1)).ceil_div(5)
+}
 
 pub fn score(margin: Int, par: Int) -> Score {
+  claim result.margin == margin
+
+  // Two stars take two fifths of the guide's margin, and three take four fifths.
+  claim if par >= 0 {
+    (result.stars >= 2) == (5 * margin >= 2 * par)
+      and (result.stars == 3) == (5 * margin >= 4 * par)
+  }
+
   // Matching the guide always gets full marks.
   claim if margin >= par >= 0 { result.stars == 3 }
 
@@ -30,18 +43,37 @@ pub fn score(margin: Int, par: Int) -> Score {
 
 // The crevasses past the charted ones that the player has crossed, and the first that they haven't.
 pub fn Journal.stops_after(self, last_charted: Int) -> List<Int> {
+  claim every number, _ in @scores { number <= last_charted or result.has(number) }
+
+  // There's always one to go on to, and none that skips a crevasse that's still to be crossed.
+  claim any number in result { not @scores.has(number) }
+  claim every number in result {
+    number > last_charted
+      and (@scores.has(number)
+        or every earlier in last_charted + 1..number { @scores.has(earlier) })
+  }
+
   var next = last_charted + 1
   while @scores.has(next) { next += 1 }
   (@scores.keys().filter(number => number > last_charted) + [next]).sorted()
 }
 
-pub fn Journal.record(edit self, number: Int, score: Score) {
+pub fn Journal.record(edit self, number: Int, margin: Int, par: Int) {
+  // A first or a better crossing is kept with the stars that it earned, and nothing else changes.
+  spec is_best = not ((old @scores).get(number) is some(best) and best.margin >= margin)
+  claim if is_best { @scores.get(number) == score(margin, par) } else { identical(self, old self) }
+  claim every other: Int {
+    other == number or @scores.get(other) == (old @scores).get(other)
+  }
+
+  claim identical(self, Journal { ..old self, scores: @scores })
+
   // A worse crossing never replaces a better one.
-  claim @scores.get(number) is some(kept) and kept.margin >= score.margin
+  claim @scores.get(number) is some(kept) and kept.margin >= margin
   claim every other, was in old @scores {
     @scores.get(other) is some(now) and now.margin >= was.margin
   }
 
-  if @scores.get(number) is some(best) and best.margin >= score.margin { return }
-  @scores[number] = score
+  if @scores.get(number) is some(best) and best.margin >= margin { return }
+  @scores[number] = score(margin, par)
 }
