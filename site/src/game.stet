@@ -1,4 +1,8 @@
 // Which crevasse the player is at, and the arch that they're building there.
+
+// A saved journal can name any crevasse, so each file that uses its number has this line.
+must only panic explicitly
+
 import storage
 import extra/undo
 import ./charted
@@ -26,7 +30,9 @@ pub live guide = @crevasse.layout_of(@crevasse.guide)
 // The margin of the guide's arch.
 pub live par = @crevasse.cross(@guide)?.margin() else panic("the guide's arch doesn't stand")
 
-fn crevasse_at(at: Int) -> Crevasse { charted.crevasses.get(at - 1) else uncharted.make(at) }
+fn crevasse_at(at: Int) -> Crevasse {
+  if 1 <= at <= charted.crevasses.size { charted.crevasses[at - 1] } else { uncharted.make(at) }
+}
 
 fn saved_order(at: Int, place: Crevasse) -> Layout {
   place.layout_of(@saved.value.arches.get(at) else place.opening)
@@ -40,6 +46,9 @@ pub fn go_to(next: Int) {
   @version += 1
   @saved.change(it => it.at = next)
 }
+
+// After the largest number that there is, the route starts again.
+pub fn go_on() { go_to(@number.checked_add(1) else 1) }
 
 pub fn record_crossing(margin: Int) {
   (at, guides_margin) = (@number, @par)

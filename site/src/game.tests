@@ -1,5 +1,7 @@
-import test_tabs { BrowserTab, css, open_tab, wait }
+import json
+import test_tabs { BrowserTab, css, open_blank_tab, open_tab, wait }
 import ./helpers { advice, cross, drawn_word, lay, pile, travel }
+import ./journal { Score }
 
 with test_tabs
 
@@ -73,6 +75,44 @@ test "a journal that's been tampered with can't use a wedge twice" {
   tab.store(:local, "journal", `{"at":-4,"arches":[[1,"AAaZb"]]}`)
   tab.reload()
   expect (drawn_word(tab), pile(tab)) == ("Ab", "CDE")
+}
+
+test "the crevasse with the largest number can be crossed, and leads back to the first" {
+  tab = open_tab("/")
+  tab.store(:local, "journal", `{"at":9223372036854775807}`)
+  tab.reload()
+  expect tab.texts(css("header .count")) == ["9223372036854775807"]
+  while tab.is_enabled("Hint") { tab.press("h") }
+  tab.click("Send the climbers")
+  tab.click("Skip to the end")
+  tab.click("Next crevasse")
+  expect tab.texts(css("header h2")) == ["1 The Doorstep"]
+  tab.reload()
+  travel(tab, Int.max_value())
+  expect pile(tab).size is 1..=2
+}
+
+type Scores = List<(Int, Score)> where it.size <= 3
+
+test "any journal that can be read opens at a crevasse, with its scores on the route" (
+  at: Int,
+  word: Text,
+  scores: Scores,
+) {
+  set_time_limit(120s)
+  written = Journal {
+    at,
+    arches: Map.of([at], key => (key, word)),
+    scores: Map.of(scores, it => it),
+  }
+
+  tab = open_blank_tab()
+  tab.store(:local, "journal", json.encode(written))
+  tab.visit("/")
+  expect tab.texts(css("header .count")) == ["{max(at, 1)}"] and tab.count(css(".far-range")) == 1
+  tab.click("Route")
+  expect stars(tab, ".route")
+    == written.scores.keys().filter(key => key >= 1).sum(key => Int(written.scores[key].stars))
 }
 
 test "the hints lead across every charted crevasse and beyond, for three stars each" {

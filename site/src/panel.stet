@@ -1,4 +1,6 @@
 // The panel beside the bench, which says how near the arch is to landing, and how a crossing went.
+must only panic explicitly
+
 import icons { Icon }
 import ./attempt
 import ./crevasse
@@ -60,7 +62,7 @@ pub fn do_next() {
     :send => attempt.start()
     :skip => attempt.finish()
     :rebuild => attempt.cancel()
-    :go_on => game.go_to(game.number + 1)
+    :go_on => game.go_on()
   }
 }
 

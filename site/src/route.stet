@@ -1,4 +1,6 @@
 // The list of crevasses, with the best crossing of each.
+must only panic explicitly
+
 import icons { Icon }
 import widgets/dialog
 import ./arch

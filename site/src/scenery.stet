@@ -1,4 +1,6 @@
 // The sky, the mountains and the ice. They run far past the frame, to fill a window of any shape.
+must only panic explicitly
+
 import random
 import ./arch { Joint }
 import ./spot { Spot }
@@ -54,7 +56,7 @@ const star_field = stars()
 
 pub view Backdrop(seed: Int) {
   live far = range(seed, -70.0, 135.0, 100.0)
-  live near = range(seed + 1000, -5.0, 95.0, 85.0)
+  live near = range(seed +% 1000, -5.0, 95.0, 85.0)
 
   <defs>
     <linearGradient id="sky" gradientUnits="userSpaceOnUse" x1="0" y1="-380" x2="0" y2="-70">

@@ -1,6 +1,8 @@
 // The crevasses after the charted ones. Each is made from its number, so it's the same for
 // everyone. An arch is built first and the far ledge is put where it ends, so there's always a way
 // across.
+must only panic explicitly
+
 import random { Rng }
 import ./arch { Arch, Wedge }
 import ./charted
@@ -17,10 +19,13 @@ const moods: [Str] = ["Blue", "Silent", "Crooked", "Hollow", "Long", "Bitter", "
 const places: [Str] = ["Maw", "Rift", "Throat", "Seam", "Gulf", "Cellar", "Gash", "Well", "Slot"]
 
 pub fn name(number: Int) -> Text {
-  "The {moods[number % moods.size]} {places[number % places.size]}"
+  "The {moods[number.floor_mod(moods.size)]} {places[number.floor_mod(places.size)]}"
 }
 
 pub fn make(number: Int) -> Crevasse {
+  // There's always a way across.
+  claim result.cross(result.layout_of(result.guide)) is some(it) and it.collapse is none
+
   var rng = random.new(number)
   loop {
     if propose(edit rng, name(number)) is some(it) and is_fair(it) { return it }
@@ -63,6 +68,8 @@ fn saw(edit rng: Rng, count: Int) -> List<Wedge> {
 
 // All but one or two of the pile, in any order, with now and then one that's flipped.
 fn pick(edit rng: Rng, pile_size: Int) -> Layout {
+  require 2 <= pile_size <= layout.largest_pile
+
   var ids = List.filled_by(pile_size, id => Int(id)), order = Layout(pile_size)
   rng.shuffle(edit ids)
   for id in ids[1 + rng.below(2)..] { order.add(Placed { id, is_flipped: rng.chance(0.15) }) }
