@@ -38,17 +38,30 @@ pub type Arch {
 }
   claim @joints.size == @blocks.size + 1
 
-pub fn Arch.new(pile: [Wedge], layout: Layout, thickness: Int, heading: Int) -> Arch {
-  require layout.pile_size == pile.size
-
-  // The arch is made of just the blocks that the player laid, so none of them is in it twice.
-  claim result.blocks.size == layout.chain.size
-  claim every i, placed in layout.chain {
-    block = result.blocks[i]
+pub spec fn is_made_of(arch: Arch, pile: [Wedge], layout: Layout) -> Bool {
+  arch.blocks.size == layout.chain.size and every i, placed in layout.chain {
+    block = arch.blocks[i]
     block.id == placed.id
       and block.is_flipped == placed.is_flipped
       and block.wedge == pile[placed.id]
   }
+}
+
+// Each wedge turns the arch down by its angle, or up if it's flipped.
+pub spec fn total_bend(pile: [Wedge], chain: [Placed]) -> Int {
+  chain.sum(placed => if placed.is_flipped {
+    -pile[placed.id].angle
+  } else {
+    pile[placed.id].angle
+  })
+}
+
+pub fn Arch.new(pile: [Wedge], layout: Layout, thickness: Int, heading: Int) -> Arch {
+  require layout.pile_size == pile.size
+
+  // The arch is made of just the blocks that the player laid, so none of them is in it twice.
+  claim is_made_of(result, pile, layout) and result.thickness == thickness
+  claim result.end.heading == heading - total_bend(pile, layout.chain)
 
   var pose = Pose { heading }
   var blocks = List<Block>(), joints: List<Joint> = [pose.joint(thickness)]
@@ -122,6 +135,8 @@ pub fn Arch.far_edge(self) -> Int { @joints[@blocks.size].top.x }
 
 // Nobody can walk over a block that doubles back.
 pub fn Arch.overhangs(self) -> Bool {
+  claim result == not (every i in 1..@joints.size { @joints[i - 1].top.x < @joints[i].top.x })
+
   for i in 0..@blocks.size {
     if @joints[i + 1].top.x <= @joints[i].top.x { return true }
   }

@@ -27,7 +27,12 @@ pub data Fit { bend: Int, gap: Int, is_square: Bool, is_near: Bool, lands: Bool 
 
 pub fn Crevasse.layout_of(self, word: Str) -> Layout { Layout.from_word(word, @pile.size) }
 
-pub fn Crevasse.build(self, order: Layout) -> Arch { Arch(@pile, order, @thickness, @heading) }
+pub fn Crevasse.build(self, order: Layout) -> Arch {
+  claim arch.is_made_of(result, @pile, order) and result.thickness == @thickness
+  claim result.end.heading == @heading - arch.total_bend(@pile, order.chain)
+
+  Arch(@pile, order, @thickness, @heading)
+}
 
 // The degrees that the wedges have to add up to, for the last face to lie flat on the far ledge.
 pub fn Crevasse.bend(self) -> Int { @heading - @seat.heading }
@@ -50,6 +55,13 @@ pub fn Crevasse.fit(self, built: Arch) -> Fit {
 pub fn Crevasse.cross(self, order: Layout) -> Crossing? {
   claim (result is not none) == @fit(@build(order)).lands
   claim if result is some(it) { identical(it.arch, @build(order)) and it.party == @party }
+
+  // Nobody walks on a wedge that's used twice, or on an arch that meets the far ledge at a slant.
+  claim if result is some(it) {
+    (every later in 0..it.arch.blocks.size {
+      every earlier in 0..later { it.arch.blocks[earlier].id != it.arch.blocks[later].id }
+    }) and arch.total_bend(@pile, order.chain) == @heading - @seat.heading
+  }
 
   built = @build(order)
   if @fit(built).lands { Crossing(built, @party) } else { none }

@@ -42,6 +42,7 @@ pub type Crossing {
   claim every step, line in @lines { holds(line, @arch, @party.at(@arch, step)) }
   // The arch stands only if there's a line for every step, up to the last.
   claim (@collapse is none) == (@lines.size > @party.last_step(@arch))
+  claim @lines.size <= @party.last_step(@arch) + 1
   // It falls only if no line at all passes through the joints that are blamed.
   claim if @collapse is some(collapse) {
     is_to_blame(collapse.hinges, @arch, @party.at(@arch, @lines.size))
@@ -64,6 +65,9 @@ pub fn Crossing.new(arch: Arch, party: Party) -> Crossing {
 
 // The step at which the climbers were all over, or else at which the arch fell.
 pub fn Crossing.final_step(self) -> Int {
+  claim 0 <= result <= @party.last_step(@arch)
+  claim result == if @collapse is none { @party.last_step(@arch) } else { @lines.size }
+
   if @collapse is none { @lines.size - 1 } else { @lines.size }
 }
 
@@ -75,6 +79,9 @@ pub fn Crossing.margins(self) -> List<Int> {
 // The millimeters to spare at the tightest moment, which only an arch that stood has.
 pub fn Crossing.margin(self) -> Int? {
   claim (result is none) == (@collapse is not none)
+  claim if result is some(least) {
+    @margins().has(least) and every it in @margins() { least <= it }
+  }
 
   if @collapse is none { @margins().min() } else { none }
 }

@@ -88,7 +88,7 @@ pub fn all_corners(arch: Arch, climbers: [Load]) -> List<Corner> {
 }
 
 pub fn is_inside(line: Line, arch: Arch, climbers: [Load]) -> Bool {
-  claim if result { holds(line, arch, climbers) }
+  claim result == holds(line, arch, climbers)
 
   corners = all_corners(arch, climbers)
   if not line.fits(corners) { return false }
