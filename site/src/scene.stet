@@ -120,7 +120,8 @@ view Laid(block: Block, stance: Stance) {
     role="presentation"
     class.held={plan.grip?.id == block.id}
     on.pointerdown={
-      @dragged = none
+      // A second finger mustn't take the block from the first.
+      if not @drag.is_lifted { @dragged = none }
       @drag.begin(block.id, event.handle)
     }
     on.click={if @dragged is none { game.flip(block.id) }}
