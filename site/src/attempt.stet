@@ -30,6 +30,13 @@ pub live is_at_end = @crossing is some(it) and @step >= last_drawn_step(it)
 // The collapse, from the moment that the climbers reach it.
 pub live collapse = if @is_at_end { @crossing?.collapse } else { none }
 
+// Whatever is shown of a crossing is about the arch that's in the picture, and this crevasse's
+// party.
+tested claim if @crossing is some(it) { it.arch == plan.built and it.party == game.crevasse.party }
+
+// Nothing is blamed before the climbers get to the position that has no line.
+tested claim if @collapse is not none { @tested_step == @margins.size }
+
 pub fn start() {
   @latest = game.crevasse.cross(game.order)
   @latest_version = game.version

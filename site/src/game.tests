@@ -1,5 +1,5 @@
 import json
-import test_tabs { BrowserTab, css, open_blank_tab, open_tab, wait }
+import test_tabs { BrowserTab, becomes_true, css, open_blank_tab, open_tab, wait }
 import ./helpers { advice, cross, drawn_word, lay, pile, travel }
 import ./journal { Score }
 
@@ -59,6 +59,26 @@ test "a collapse earns nothing, and nor does a crossing that's left part way" {
   expect tab.is_visible("It hinged open") and not tab.is_visible("Next crevasse")
   tab.click("Route")
   expect stars(tab, ".route") == 0
+}
+
+test "two tabs that cross at once keep the better score, and each other's arches" {
+  set_time_limit(120s)
+  (first, second) = (open_tab("/"), open_tab("/"))
+  lay(first, "EB")
+  for (tab, word) in [(first, "FBCADE"), (second, "CFDABE")] {
+    tab.set_frame_rate(4)
+    travel(tab, 2)
+    lay(tab, word)
+  }
+
+  // The closer crossing is the slower one, so it's saved last.
+  for tab in [first, second] { tab.click("Send the climbers") }
+  expect becomes_true(30s, () => [first, second].all(tab => tab.is_visible("All three across")))
+  expect (stars(first, ".verdict"), stars(second, ".verdict")) == (3, 1)
+  second.click("Route")
+  expect second.texts(css(".stop-score small")) == ["54 mm"] and stars(second, "#stop-2") == 3
+  second.click(css("#stop-1"))
+  expect drawn_word(second) == "EB" and drawn_word(first) == "FBCADE"
 }
 
 test "a double click sends the climbers, and doesn't skip their crossing" {

@@ -29,6 +29,31 @@ test "a collapse is marked at the joints that were blamed, in the picture, the w
   expect tab.count(css(".hinge")) == 0 and drawn_word(tab) == "FEADCB"
 }
 
+// These have flipped wedges, hinges on both kinds of end, and one that falls with nobody on it.
+test "at any crevasse, the pins and the cards mark the corners that the calculation blamed" {
+  set_time_limit(120s)
+  (number, word) = each((3, "FBeaCD"), (4, "hGDECBFa"), (6, "HAGfdCE"), (8, "ADIHebCGF"))
+  it = charted.crevasses[number - 1]
+  crossed = it.cross(it.layout_of(word)) else panic("it doesn't land")
+  blamed = crossed.collapse?.hinges else panic("it stands")
+  tab = open_tab("/")
+  travel(tab, number)
+  cross(tab, word)
+  expect tab.count(css(".hinge")) == 4
+  for hinge in blamed {
+    joint = crossed.arch.joints[hinge.joint]
+    pin = css(".hinge[data-joint='{hinge.joint}'] .pin")
+    expect Spot { x: number_in(tab, pin, "cx"), y: number_in(tab, pin, "cy") }
+      == spot.of(if hinge.side == :under { joint.under } else { joint.top })
+  }
+
+  (letters, joints) = (word.upper_ascii(), blamed.map(hinge => hinge.joint))
+  expect tab.texts(css(".hinged-before text"))
+    == joints.filter(at => at < word.size).map(at => Text(letters[at..at + 1]))
+  expect tab.texts(css(".hinged-after text"))
+    == joints.filter(at => at > 0).map(at => Text(letters[at - 1..at]))
+}
+
 test "nothing is blamed until the climbers get there, and the blocks fold before they fall" {
   tab = open_tab("/")
   tab.set_frame_rate(10)
