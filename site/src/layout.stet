@@ -147,7 +147,6 @@ pub fn Layout.from_word(word: Str, pile_size: PileSize) -> Layout {
 
   var layout = Layout(pile_size)
   for done, byte in word.bytes {
-    invariant layout.pile_size == pile_size
     invariant every written: Layout {
       if written.pile_size == pile_size and spells(word, written.chain) {
         layout.chain == written.chain[..done]

@@ -141,6 +141,8 @@ proof fn virtual_work(line: Line, four: [Corner], turn: [Int; 4]) {
   (a, b, c, d) = (four[0], four[1], four[2], four[3])
   (p, q, r, s) = (turn[0], turn[1], turn[2], turn[3])
   work = p * a.moment + q * b.moment + r * c.moment + s * d.moment
+
+  // Add up each hinge's turn times the moment about it, and gather the line's parts.
   prove p * turning(line, a) + q * turning(line, b) + r * turning(line, c) + s * turning(line, d)
     == line.moment * (p + q + r + s)
       + line.lift * (p * a.x + q * b.x + r * c.x + s * d.x)
