@@ -7,6 +7,7 @@ It's a web page of HTML and SVG, written in Stet, whose pages are experimental. 
     stet run --watch    # serves it at http://127.0.0.1:8080, and needs Node 22.15 or later
     stet test           # runs the tests, some of them in Chromium
     stet prove          # proves the claims
+    slow/every-arch.sh  # tests every arch that lands on the map, in a few minutes
     stet release        # writes the site to site/dist
 
 ## Playing
@@ -28,29 +29,55 @@ The brief leaves the rest open, and these were decided here.
 - The blocks are rigid, and can't pull on each other, slide or be crushed. The ledges never give. That's the classic model of a masonry arch, and it says nothing about whether real snow is safe.
 - An arch lands when its last face is parallel to the far ledge's, within 25 cm of it, and no block doubles back. The ledge is then cut or packed to meet it.
 - Many lines may fit. The one that's drawn keeps farthest from the joints' ends, to within 2 mm or so, and is drawn straight from one joint to the next.
+- A collapse folds at its four hinges, each opening all the time, until the fastest has turned by 20°. It stops sooner if a hinge would start to shut again, so a few folds are too slight to see, though their hinges are marked like any other.
 - Each crevasse has a guide's arch, which is known to stand. Any crossing earns a star. Two take two fifths of the snow that the guide's arch has to spare, and three take four fifths.
 - A hint keeps as much of the start of your arch as matches the guide's, and lays the guide's next wedge. It costs no stars.
+- A saved journal may name any crevasse. A number below 1 opens the first, and so does going on from the largest number that there is.
 
 ## What's proved
 
 These hold for every pile, order and party, whenever the calculation returns. They're about the joints and weights as it has them, in whole millimeters and kilograms.
 
-- No wedge is in the player's order twice, and the arch is made of just the wedges in that order.
-- If a crossing stands, it has a line for every tested position, and each line passes through every joint, pressing it shut. The positions are 5 cm apart, and go on until the last climber is over.
-- If a crossing fails, it names four corners of the arch's joints, and **no thrust line whatever** passes through all of those joints with the climbers where they then are. There's a line for every position before that one. So an arch never falls because the search missed a line.
-- There's a crossing only for an arch that has landed. Measuring the gap and finding a block that doubles back are only tested.
-- A worse crossing never replaces a better one in the journal.
+**Building**
 
-A search proposes each line and each set of hinges, and a proved check is run on them at every position. That the search always ends with an answer that passes the check is only tested.
+- No wedge is in the player's order twice, and the arch is made of just the wedges in that order.
+- Adding, moving, flipping or taking out a wedge does that to it alone. The others keep their order, and stay the same way up.
+- A hint keeps all of the start that matches the guide's arch, lays the guide's next wedge, and gives away no more.
+- An arch that's written as a word, to be saved, reads back the same.
+
+**Crossing**
+
+- There's a crossing just when the arch has landed: its angles add up to the far ledge's, the top of each joint is farther across than the last, and the gap is at most 25 cm. Measuring that gap is only tested.
+- If a crossing stands, it has a line for every tested position, and each line passes through every joint, pressing it shut. The positions are 5 cm apart, and go on until the last climber is over.
+- If a crossing fails, it names four different corners of the arch's joints, in order from the near ledge. With the climbers where they then are, **no thrust line whatever** stays in the snow at those four corners, so it's those ends of the joints that are to blame. There's a line for every position before that one. So an arch never falls because the search missed a line.
+
+**Scoring**
+
+- A crossing's margin is the least of those at its positions, and a collapse has none. Measuring each of those is only tested.
+- The stars are those that the rule above gives, for a margin and the guide's. That the page passes in the right two is only tested.
+- The journal keeps a first or a better crossing with its margin and its stars, and changes nothing else. A worse crossing never replaces a better one.
+
+No sum overflows in the five files that do sums with a crevasse's number, or pass it on: game, scenery, uncharted, panel and route.
+
+## What's checked as it runs
+
+- A search proposes each line and each set of hinges, and a proved check is run on them at every position. If that check failed, the page would panic and give no verdict.
+- An uncharted crevasse is crossed by its guide's arch as it's made, and is thrown away unless that stands.
+- Sums and indexes in the other files are guarded wherever they aren't proved, so they'd panic and not wrap.
+
+That both of those searches always end with an answer is only tested.
 
 ## What's only tested
 
-- **Turning wedges into joints and weights,** which uses floating point. It's compared with figures worked out by hand.
-- **The verdicts as a whole.** They agree with trying every four hinges, and with the known least thickness of a half circle. At the first three crevasses, the counts of arches that land and stand match those of a separate program, which isn't kept here.
-- **The snow to spare, and the stars that come from it.**
-- **That there's a way across** each charted crevasse. An uncharted one is checked as it's made.
-- **Everything that's drawn or said.** Tests read back the line, the blocks, the climbers, the chart and the hinges' marks, and check that the arch folds at the blamed corners and nowhere else. After that fold, the tumbling blocks and the swinging rope are just for show.
-- **Clicking, dragging, the keys, Undo and saving.**
+site/src/plain.tests works out the same arches in a second way, in floating point and with none of the page's code. It finds 64,884 that land at the charted crevasses, of which 6,502 stand. `stet test` checks that they all land, and crosses every one at the first three crevasses and about 150 at each of the rest. slow/every-arch.sh crosses them all.
+
+- **Turning wedges into joints and weights, and measuring the gap,** which use floating point. They're compared with that model, and with figures worked out by hand.
+- **The verdicts as a whole.** They agree with the model on those arches and on generated ones, down to the position at which each falls. They also agree with trying every four hinges, and with the known least thickness of a half circle.
+- **The snow to spare.** At each position it's less than 3 mm below the model's best, and less than 1 mm above.
+- **That there's a way across** each charted crevasse.
+- **The fold.** Each of those collapses opens at all four blamed corners and nowhere else, and no blamed joint turns back. After that fold, the tumbling blocks and the swinging rope are just for show.
+- **Everything else that's drawn or said.** Tests read back the line, the blocks, the climbers, the chart and the hinges' marks. After every event in a test, the crossing that's shown has to be of the arch that's shown.
+- **Clicking, dragging by mouse and by finger, the keys, Undo and saving.** That includes random play against a model, two tabs at once, and journals that were written by hand. The fingers are Chromium's simulated ones, and not a real phone's.
 
 ## The code
 
