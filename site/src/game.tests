@@ -81,6 +81,26 @@ test "two tabs that cross at once keep the better score, and each other's arches
   expect drawn_word(second) == "EB" and drawn_word(first) == "FBCADE"
 }
 
+test "a tab that was left open doesn't erase the arch that another has built" {
+  (idle, busy) = (open_tab("/"), open_tab("/"))
+  idle.click("Flip D")
+  lay(busy, "EBADC")
+  idle.press("ctrl+z")
+  idle.click("Flip C")
+  busy.reload()
+  expect drawn_word(busy) == "EBADc"
+}
+
+test "a tab that was asleep while another built doesn't erase that arch either" {
+  tab = open_tab("/")
+  tab.click("Flip D")
+  tab.store(:local, "journal", `{"arches":[[1,"EBADC"]]}`, is_heard: false)
+  (control, word) = each(("Flip C", "EBADc"), ("Undo", "EBADC"))
+  tab.click(control)
+  tab.reload()
+  expect drawn_word(tab) == word
+}
+
 test "a double click sends the climbers, and doesn't skip their crossing" {
   tab = open_tab("/")
   lay(tab, "CDABE")
