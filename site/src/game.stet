@@ -17,6 +17,9 @@ pub var number = max(@saved.value.at, 1)
 pub var crevasse = crevasse_at(@number)
 pub var order = saved_order(@number, @crevasse)
 
+// The arch that's shown is the one that a reload would bring back, whichever tab saved it.
+tested claim @order == saved_order(@number, @crevasse)
+
 pub var history = undo.History<Layout>.new()
 
 // This goes up whenever the arch becomes a different one.

@@ -1,15 +1,26 @@
 // Plays the page beside a model in which an arch is just a word.
+import json
 import random { Rng }
-import test_tabs { open_tab }
+import test_tabs { BrowserTab, open_tab }
 import ./helpers { drawn_word, pile, travel }
+import ./journal { Journal }
 
 with test_tabs
 
-type Step = click(Int) | take_out(Int) | hint | clear | undo | redo | reload | change_place
+type Step =
+  | click(Int)
+  | take_out(Int)
+  | hint
+  | clear
+  | undo
+  | redo
+  | reload
+  | change_place
+  | other_tab(is_here: Bool, word: Text)
 
 // Both crevasses have wedges A to E.
 fn any_step(edit rng: Rng) -> Step {
-  match rng.below(20) {
+  match rng.below(23) {
     0..=6 => :click(rng.below(5))
     7..=9 => :take_out(rng.below(5))
     10..=11 => :hint
@@ -17,7 +28,8 @@ fn any_step(edit rng: Rng) -> Step {
     15..=16 => :redo
     17 => :clear
     18 => :reload
-    else => :change_place
+    19 => :change_place
+    else => :other_tab(rng.chance(0.5), ["", "EbA", "DCBAE"][rng.below(3)])
   }
 }
 
@@ -32,6 +44,12 @@ fn hinted(place: Place) -> Text {
   }
 
   word
+}
+
+fn save_from_another_tab(tab: BrowserTab, place: Place) {
+  var saved = json.decode<Journal>(tab.stored(:local, "journal") else "\{}")
+  saved.arches[place.number] = place.word
+  tab.store(:local, "journal", json.encode(saved))
 }
 
 // This runs in Chromium, where a few long sessions cost much less than many short ones.
@@ -89,11 +107,17 @@ test "whatever the player does, the picture and the pile are the model's" {
         travel(tab, away.number)
         (here, away) = (away, here)
       }
+      :other_tab(is_here, word) => {
+        edit place = if is_here { here } else { away }
+        place.word = word
+        save_from_another_tab(tab, place)
+      }
     }
 
     match step {
       :reload | :change_place => (past, future) = ([], [])
       :undo | :redo => {}
+      :other_tab(_, _) => if here.word != before { (past, future) = ([], []) }
       else => if here.word != before { (past, future) = (past + [before], []) }
     }
 
