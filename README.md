@@ -16,7 +16,7 @@ It's a web page of HTML and SVG, written in Stet, whose pages are experimental. 
 2. **Send the climbers.** The orange line is the path by which weight presses through the blocks.
 3. **Look back.** Drag along the chart to replay the crossing. After a collapse, the four hinges are marked.
 
-There are eight charted crevasses, and after them as many more as you like, each made from its number. Your arches and best crossings are kept in the browser. `?` lists the keys.
+There are eight charted crevasses, and after them as many more as you like, each made from its number. The browser keeps your latest arch and your best score at each, and tabs that are at the same crevasse share its arch. `?` lists the keys.
 
 ## The rules
 
@@ -77,7 +77,7 @@ site/src/plain.tests works out the same arches in a second way, in floating poin
 - **That there's a way across** each charted crevasse.
 - **The fold.** Each of those collapses opens at all four blamed corners and nowhere else, and no blamed joint turns back. After that fold, the tumbling blocks and the swinging rope are just for show.
 - **Everything else that's drawn or said.** Tests read back the line, the blocks, the climbers, the chart and the hinges' marks. After every event in a test, the crossing that's shown has to be of the arch that's shown.
-- **Clicking, dragging by mouse and by finger, the keys, Undo and saving.** That includes random play against a model, two tabs at once, and journals that were written by hand. The fingers are Chromium's simulated ones, and not a real phone's.
+- **Clicking, dragging by mouse and by finger, the keys, Undo and saving.** After every event in a test, the arch that's shown has to be the one that's saved. The tests include random play against a model, two tabs at once, full storage, and journals that were written by hand. The fingers are Chromium's simulated ones, and not a real phone's.
 
 ## The code
 

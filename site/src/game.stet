@@ -11,7 +11,7 @@ import ./journal { Journal }
 import ./layout { Layout, Placed }
 import ./uncharted
 
-live saved = storage.slot("journal", Journal {})
+live saved = storage.slot("journal", Journal {}, on.outside_change: follow_saved_arch())
 
 pub var number = max(@saved.value.at, 1)
 pub var crevasse = crevasse_at(@number)
@@ -41,13 +41,29 @@ fn saved_order(at: Int, place: Crevasse) -> Layout {
   place.layout_of(@saved.value.arches.get(at) else place.opening)
 }
 
-pub fn go_to(next: Int) {
-  @number = next
-  @crevasse = crevasse_at(next)
-  @order = saved_order(next, @crevasse)
+// Undo is forgotten, since its steps led to some other arch.
+fn open_saved_arch() {
+  @order = saved_order(@number, @crevasse)
   @history.clear()
   @version += 1
+}
+
+// Tabs that are at the same crevasse share its arch.
+fn follow_saved_arch() {
+  if @order != saved_order(@number, @crevasse) { open_saved_arch() }
+}
+
+// A tab that was asleep may not have heard of another's saves.
+fn catch_up() {
+  @saved.read_again()
+  follow_saved_arch()
+}
+
+pub fn go_to(next: Int) {
   @saved.change(it => it.at = next)
+  @number = next
+  @crevasse = crevasse_at(next)
+  open_saved_arch()
 }
 
 // After the largest number that there is, the route starts again.
@@ -59,6 +75,7 @@ pub fn record_crossing(margin: Int) {
 }
 
 fn change(make_change: fn(edit Layout)) {
+  catch_up()
   before = @order
   make_change(edit @order)
   if @order == before { return }
@@ -73,10 +90,12 @@ fn note_change() {
 }
 
 pub fn go_back() {
+  catch_up()
   if @history.undo(edit @order) { note_change() }
 }
 
 pub fn go_forward() {
+  catch_up()
   if @history.redo(edit @order) { note_change() }
 }
 

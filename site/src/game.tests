@@ -61,24 +61,44 @@ test "a collapse earns nothing, and nor does a crossing that's left part way" {
   expect stars(tab, ".route") == 0
 }
 
-test "two tabs that cross at once keep the better score, and each other's arches" {
+test "two tabs that cross at once keep both arches, and the best score at each crevasse" {
   set_time_limit(120s)
   (first, second) = (open_tab("/"), open_tab("/"))
-  lay(first, "EB")
-  for (tab, word) in [(first, "FBCADE"), (second, "CFDABE")] {
+  travel(first, 2)
+  for (tab, word) in [(first, "FBCADE"), (second, "CDABE")] {
     tab.set_frame_rate(4)
-    travel(tab, 2)
     lay(tab, word)
   }
 
-  // The closer crossing is the slower one, so it's saved last.
   for tab in [first, second] { tab.click("Send the climbers") }
   expect becomes_true(30s, () => [first, second].all(tab => tab.is_visible("All three across")))
-  expect (stars(first, ".verdict"), stars(second, ".verdict")) == (3, 1)
-  second.click("Route")
-  expect second.texts(css(".stop-score small")) == ["54 mm"] and stars(second, "#stop-2") == 3
-  second.click(css("#stop-1"))
-  expect drawn_word(second) == "EB" and drawn_word(first) == "FBCADE"
+  travel(second, 2)
+  expect drawn_word(second) == "FBCADE" and stars(first, ".verdict") == 3
+
+  // Both are now at one crevasse, so a change in either ends the other's crossing.
+  cross(second, "CFDABE")
+  expect stars(second, ".verdict") == 1
+  expect drawn_word(first) == "CFDABE" and not first.is_visible("All three across")
+  first.click("Route")
+  expect first.texts(css(".stop-score small")) == ["135 mm", "54 mm"]
+  expect stars(first, "#stop-2") == 3
+  first.click(css("#stop-1"))
+  expect drawn_word(first) == "CDABE" and drawn_word(second) == "CFDABE"
+}
+
+test "play goes on while nothing can be saved, and is saved once there's room" {
+  tab = open_tab("/")
+  tab.set_storage_full(true)
+  tab.click("Add B")
+  tab.click("Flip D")
+  tab.click("Undo")
+  travel(tab, 2)
+  travel(tab, 1)
+  expect drawn_word(tab) == "CDAB"
+  tab.set_storage_full(false)
+  tab.click("Add E")
+  tab.reload()
+  expect drawn_word(tab) == "CDABE"
 }
 
 test "a tab that was left open doesn't erase the arch that another has built" {
