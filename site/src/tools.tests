@@ -39,6 +39,15 @@ test "a hint that takes wedges out says so, and Undo brings them back" {
   expect drawn_word(tab) == "FEB"
 }
 
+test "Undo still brings an arch back after the same crevasse is picked from the route" {
+  tab = open_tab("/")
+  lay(tab, "EBADC")
+  tab.click("Hint")
+  travel(tab, 1)
+  tab.press("ctrl+z")
+  expect drawn_word(tab) == "EBADC"
+}
+
 test "the keys do what the help says, and nothing while it's open" {
   tab = open_tab("/")
   tab.press("s")
