@@ -16,11 +16,12 @@ type Step =
   | redo
   | reload
   | change_place
+  | stay
   | other_tab(is_here: Bool, word: Text)
 
 // Both crevasses have wedges A to E.
 fn any_step(edit rng: Rng) -> Step {
-  match rng.below(23) {
+  match rng.below(25) {
     0..=6 => :click(rng.below(5))
     7..=9 => :take_out(rng.below(5))
     10..=11 => :hint
@@ -29,6 +30,7 @@ fn any_step(edit rng: Rng) -> Step {
     17 => :clear
     18 => :reload
     19 => :change_place
+    20..=21 => :stay
     else => :other_tab(rng.chance(0.5), ["", "EbA", "DCBAE"][rng.below(3)])
   }
 }
@@ -107,6 +109,7 @@ test "whatever the player does, the picture and the pile are the model's" {
         travel(tab, away.number)
         (here, away) = (away, here)
       }
+      :stay => travel(tab, here.number)
       :other_tab(is_here, word) => {
         edit place = if is_here { here } else { away }
         place.word = word
