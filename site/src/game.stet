@@ -61,6 +61,7 @@ fn catch_up() {
 
 pub fn go_to(next: Int) {
   @saved.change(it => it.at = next)
+  if next == @number { return }
   @number = next
   @crevasse = crevasse_at(next)
   open_saved_arch()
