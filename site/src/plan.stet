@@ -9,36 +9,45 @@ import ./spot { Spot }
 pub const arch_row = 0
 pub const pile_row = 1
 
+// A wedge that can be picked up. It names its crevasse, since the player can leave that while still
+// holding it, and the next pile has the same letters.
+pub data Piece { crevasse: Int, id: Int }
+
+pub fn piece(id: Int) -> Piece { Piece { crevasse: game.number, id } }
+
 live rows: List<List<Placed>> = [game.order.chain, game.order.spare().map(id => Placed { id })]
 
 pub live board = sortable.board(
   @rows,
-  placed => placed.id,
+  placed => piece(placed.id),
   placed => "wedge {layout.letter(placed.id)}",
   flow: :across,
   on.move: game.rearrange(after(value)),
 )
 
-fn after(move: sortable.Move<Int>) -> Layout {
+fn after(move: sortable.Move<Piece>) -> Layout {
+  id = move.id.id
   var moved = game.order
-  if move.to.list == arch_row { moved.put(move.id, move.to.index) } else { moved.take_out(move.id) }
+  if move.to.list == arch_row { moved.put(id, move.to.index) } else { moved.take_out(id) }
   moved
 }
 
 // A block that's being dragged in the picture, and the position that it would be dropped in.
-pub data Grip { id: Int, position: Int }
+pub data Grip { piece: Piece, position: Int }
 
-pub var grip: Grip? = none
+var latest_grip: Grip? = none
+
+pub live grip = if @latest_grip?.piece.crevasse == game.number { @latest_grip } else { none }
 
 // Moves the block to whichever position would put it nearest to the pointer.
-pub fn hold(id: Int, pointer: Spot) {
+pub fn hold(held: Piece, pointer: Spot) {
   positions = List.filled_by(game.order.chain.size, position => Int(position))
   nearest = positions.min_by(position => {
-    block = game.crevasse.build(moved_to(id, position)).blocks[position]
+    block = game.crevasse.build(moved_to(held.id, position)).blocks[position]
     arch.whole((spot.stance_of(block).at - pointer).length())
   })
 
-  @grip = nearest.map(position => Grip { id, position })
+  @latest_grip = nearest.map(position => Grip { piece: held, position })
 }
 
 pub fn drop() {
@@ -46,7 +55,7 @@ pub fn drop() {
   let_go()
 }
 
-pub fn let_go() { @grip = none }
+pub fn let_go() { @latest_grip = none }
 
 fn moved_to(id: Int, position: Int) -> Layout {
   var moved = game.order
@@ -55,7 +64,7 @@ fn moved_to(id: Int, position: Int) -> Layout {
 }
 
 pub live order = if @grip is some(held) {
-  moved_to(held.id, held.position)
+  moved_to(held.piece.id, held.position)
 } else if @board.planned is some(move) {
   after(move)
 } else {

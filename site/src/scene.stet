@@ -10,7 +10,7 @@ import ./forces { ThrustLine }
 import ./game
 import ./layout
 import ./party { Party }
-import ./plan
+import ./plan { Piece }
 import ./scenery
 import ./spot { Spot, Stance }
 import ./wreck
@@ -36,17 +36,17 @@ live stances = if attempt.collapse is some(collapse) {
 }
 
 // The block that this press has dragged. It's kept after the drop, since a click may follow that.
-var dragged: Int? = none
+var dragged: Piece? = none
 
-live drag = dragging.drag<Int>(
+live drag = dragging.drag<Piece>(
   on.lift: lift(value),
   on.follow: follow_pointer(),
   on.drop: plan.drop(),
   on.cancel: plan.let_go(),
 )
 
-fn lift(id: Int) {
-  @dragged = id
+fn lift(piece: Piece) {
+  @dragged = piece
   follow_pointer()
 }
 
@@ -59,10 +59,10 @@ task cancel_on_escape {
 }
 
 fn follow_pointer() {
-  id = @dragged else return
+  piece = @dragged else return
   box = page.rect(".scene") else return
   offset = Spot { x: @drag.pointer.x - box.x, y: @drag.pointer.y - box.y }
-  plan.hold(id, @in_view.spot_at(offset, Spot { x: box.width, y: box.height }))
+  plan.hold(piece, @in_view.spot_at(offset, Spot { x: box.width, y: box.height }))
 }
 
 pub view Scene() {
@@ -118,11 +118,11 @@ view Laid(block: Block, stance: Stance) {
   <g
     class="block"
     role="presentation"
-    class.held={plan.grip?.id == block.id}
+    class.held={plan.grip?.piece.id == block.id}
     on.pointerdown={
       // A second finger mustn't take the block from the first.
       if not @drag.is_lifted { @dragged = none }
-      @drag.begin(block.id, event.handle)
+      @drag.begin(plan.piece(block.id), event.handle)
     }
     on.click={if @dragged is none { game.flip(block.id) }}
     style.opacity="{@opacity}"
