@@ -60,6 +60,15 @@ test "the keys do what the help says, and nothing while it's open" {
   expect tab.is_visible("All three across")
 }
 
+test "a long press on S sends the climbers, and doesn't skip their crossing and go on" {
+  tab = open_tab("/")
+  lay(tab, "CDABE")
+  tab.key_down("s")
+  for _ in 0..2 { tab.key_repeat("s") }
+  tab.key_up("s")
+  expect tab.texts(css("header h2")) == ["1 The Doorstep"] and tab.is_visible("Skip to the end")
+}
+
 test "each crevasse says what it has to carry" {
   tab = open_tab("/")
   travel(tab, 7)
