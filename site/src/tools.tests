@@ -69,6 +69,28 @@ test "a long press on S sends the climbers, and doesn't skip their crossing and 
   expect tab.texts(css("header h2")) == ["1 The Doorstep"] and tab.is_visible("Skip to the end")
 }
 
+test "a held shortcut does what one press does, apart from Undo and Redo, which go on" {
+  set_time_limit(120s)
+  command = each(commands)
+  presses = if command.id is :undo | :redo { 2 } else { 1 }
+  (held, pressed) = (open_tab("/", browser: "held"), open_tab("/", browser: "pressed"))
+
+  // The arch lands and isn't the guide's, and there's plenty to undo and to redo.
+  for tab in [held, pressed] {
+    tab.store(:local, "journal", `{"arches":[[1,"DAB"]]}`)
+    for control in ["Add C", "Add E", "Flip A", "Flip B", "Flip C"] { tab.click(control) }
+    for _ in 0..3 { tab.press("ctrl+z") }
+  }
+
+  keys = command.keys.split('+').list().map(key => Text(key.replace("mod", "ctrl")))
+  before = held.screen()
+  for key in keys { held.key_down(key) }
+  held.key_repeat(keys[keys.size - 1])
+  for key in keys { held.key_up(key) }
+  for _ in 0..presses { pressed.press(keys.join("+")) }
+  expect held.screen() == pressed.screen() and held.screen() != before
+}
+
 test "each crevasse says what it has to carry" {
   tab = open_tab("/")
   travel(tab, 7)
