@@ -16,7 +16,7 @@ It's a web page of HTML and SVG, written in Stet, whose pages are experimental. 
 2. **Send the climbers.** The orange line is the path by which weight presses through the blocks.
 3. **Look back.** Drag along the chart to replay the crossing. After a collapse, the four hinges are marked.
 
-There are eight charted crevasses, and after them as many more as you like, each made from its number. The browser keeps your latest arch and your best score at each, and tabs that are at the same crevasse share its arch. Undo goes back as far as your arrival at the crevasse, the last reload or another tab's change. `?` lists the keys.
+There are eight charted crevasses, and after them as many more as you like, each made from its number. The browser keeps your latest arch and your best score at each, and tabs that are at the same crevasse share its arch. Undo goes back as far as your arrival at the crevasse, the last reload or another tab's change. `?` lists the keys, of which only Undo and Redo repeat when they're held.
 
 ## The rules
 

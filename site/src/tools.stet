@@ -22,7 +22,10 @@ var listener = shortcuts.Listener()
 var open: Tool? = none
 
 pub fn press(key: KeyEvent) {
-  if @listener.press(key, commands) is some(tool) { use(tool) }
+  tool = @listener.press(key, commands) else return
+
+  // A key that's held would rush through a crossing, or give away every hint.
+  if not key.repeat or tool is :undo | :redo { use(tool) }
 }
 
 fn use(tool: Tool) {
