@@ -29,6 +29,13 @@ test "a collapse is marked at the joints that were blamed, in the picture, the w
   expect tab.count(css(".hinge")) == 0 and drawn_word(tab) == "FEADCB"
 }
 
+test "the joints that weren't blamed have no red dot" {
+  tab = open_tab("/")
+  travel(tab, 2)
+  cross(tab, "FEADCB")
+  expect tab.count(css(".pin")) == 4 and tab.count(css(".escapes circle")) == 0
+}
+
 // These have flipped wedges, hinges on both kinds of end, and one that falls with nobody on it.
 test "at any crevasse, the pins and the cards mark the corners that the calculation blamed" {
   set_time_limit(120s)
