@@ -1,4 +1,4 @@
-import test_tabs { becomes_true, css, open_tab, wait }
+import test_tabs { BrowserTab, becomes_true, css, open_tab, wait }
 import ./charted
 import ./helpers { advice, block, cross, drawn_word, lay, number_in, transform, travel }
 
@@ -59,6 +59,34 @@ test "at any crevasse, the pins and the cards mark the corners that the calculat
     == joints.filter(at => at < word.size).map(at => Text(letters[at..at + 1]))
   expect tab.texts(css(".hinged-after text"))
     == joints.filter(at => at > 0).map(at => Text(letters[at - 1..at]))
+}
+
+// The circles in the picture that aren't part of a climber or a hinge.
+fn other_dots(tab: BrowserTab) -> Int {
+  tab.count(css(".scene circle")) - tab.count(css(".climber circle, .hinge circle"))
+}
+
+test "all through a collapse and its replay, the hinges are the only dots in the picture" {
+  set_time_limit(120s)
+  (number, word) = each((3, "FEdBCA"), (8, "ADIHebCGF"))
+  tab = open_tab("/")
+  tab.set_frame_rate(4)
+  travel(tab, number)
+  lay(tab, word)
+  tab.click("Send the climbers")
+  expect becomes_true(30s, () => tab.count(css(".hinge")) == 4)
+  while tab.is_visible("Skip to the end") {
+    expect other_dots(tab) == 0
+    wait(250ms)
+  }
+
+  expect other_dots(tab) == 0 and tab.count(css(".escapes")) == 1
+  tab.press_in("Replay", "end")
+  expect other_dots(tab) == 0 and tab.count(css(".hinge")) == 4
+
+  // Without the hinges, the line has its dots again.
+  tab.click("Back to the arch")
+  expect other_dots(tab) == word.size + 1
 }
 
 test "nothing is blamed until the climbers get there, and the blocks fold before they fall" {
