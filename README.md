@@ -14,7 +14,7 @@ It's a web page of HTML and SVG, written in Stet, whose pages are experimental. 
 
 1. **Land the arch.** Click a wedge in the pile to add it. Click a block or its card to flip it, and drag it to move it. The angles have to add up to the far ledge's, and the arch has to end in the ring.
 2. **Send the climbers.** The orange line is the path by which weight presses through the blocks.
-3. **Look back.** Drag along the chart to replay the crossing. After a collapse, the four hinges are marked.
+3. **Look back.** Drag along the chart to replay the crossing. After a collapse, the four hinges are marked by red dots, and the line that came nearest to fitting is dashed.
 
 There are eight charted crevasses, and after them as many more as you like, each made from its number. The browser keeps your latest arch and your best score at each, and tabs that are at the same crevasse share its arch. Undo goes back as far as your arrival at the crevasse, the last reload or another tab's change. `?` lists the keys, of which only Undo and Redo repeat when they're held.
 

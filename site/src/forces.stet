@@ -32,13 +32,17 @@ pub view ThrustLine() {
   <g class="thrust" class.escapes={@pressures.any(it => it.spare < 0.0)}>
     <path class="glow" d={@path}/>
     <path class="line" d={@path}/>
-    for i, pressure in @pressures key i {
-      <circle
-        r="3.4"
-        class.tight={pressure.spare < tight}
-        cx={spot_of(pressure).x}
-        cy={spot_of(pressure).y}
-      />
+
+    // In a collapse, a red dot means a hinge.
+    if attempt.collapse is none {
+      for i, pressure in @pressures key i {
+        <circle
+          r="3.4"
+          class.tight={pressure.spare < tight}
+          cx={spot_of(pressure).x}
+          cy={spot_of(pressure).y}
+        />
+      }
     }
   </g>
 }
