@@ -47,7 +47,7 @@ These hold for every pile, order and party, whenever the calculation returns. Th
 
 **Crossing**
 
-- There's a crossing just when the arch has landed: its angles add up to the far ledge's, the top of each joint is farther across than the last, and the gap is at most 25 cm. Measuring that gap is only tested.
+- There's a crossing just when the arch has landed: its angles add up to the far ledge's, the top of each joint is farther across than the last, and the gap is at most 25 cm. The Bend and Gap checks are met by that same rule. Measuring the gap is only tested.
 - If a crossing stands, it has a line for every tested position, and each line passes through every joint, pressing it shut. The positions are 5 cm apart, and go on until the last climber is over.
 - If a crossing fails, it names four different corners of the arch's joints, in order from the near ledge. With the climbers where they then are, **no thrust line whatever** stays in the snow at those four corners, so it's those ends of the joints that are to blame. There's a line for every position before that one. So an arch never falls because the search missed a line.
 

@@ -27,6 +27,12 @@ pub data Fit { bend: Int, gap: Int, is_square: Bool, is_near: Bool, lands: Bool 
 
 pub fn Crevasse.layout_of(self, word: Str) -> Layout { Layout.from_word(word, @pile.size) }
 
+// The page reads a saved arch through its crevasse, and gets back the one that it saved.
+pub proof fn saved_arch_reads_back(place: Crevasse, saved: Layout) {
+  require saved.pile_size == place.pile.size
+  claim place.layout_of(saved.word()) == saved
+}
+
 pub fn Crevasse.build(self, order: Layout) -> Arch {
   claim arch.is_made_of(result, @pile, order) and result.thickness == @thickness
   claim result.end.heading == @heading - arch.total_bend(@pile, order.chain)
@@ -43,6 +49,11 @@ pub fn Crevasse.fit(self, built: Arch) -> Fit {
       and built.end.heading == @seat.heading
       and result.gap <= 250
       and not built.overhangs())
+
+  // The panel's two checks are of the same rule.
+  claim result.bend == @heading - built.end.heading
+  claim result.is_square == (built.end.heading == @seat.heading)
+  claim result.is_near == (result.gap <= 250)
 
   // The gap is rounded up to the centimeter that's shown, so "25 cm" is never a miss.
   gap = 10 * whole((built.end.x - @seat.x).hypot(built.end.y - @seat.y)).ceil_div(10)

@@ -73,6 +73,11 @@ pub fn Crossing.final_step(self) -> Int {
 
 // The millimeters to spare at each step that the arch stood.
 pub fn Crossing.margins(self) -> List<Int> {
+  claim result.size == @lines.size
+  claim every step, line in @lines {
+    result[step] == balance.margin(line, @arch, @party.at(@arch, step))
+  }
+
   List.filled_by(@lines.size, step => balance.margin(@lines[step], @arch, @party.at(@arch, step)))
 }
 
