@@ -10,6 +10,17 @@ It's a web page of HTML and SVG, written in Stet, whose pages are experimental. 
     slow/every-arch.sh  # tests every arch that lands on the map, in a few minutes
     stet release        # writes the site to site/dist
 
+## Open questions
+
+The brief doesn't settle these. Each says what the page does today, and what it could do.
+
+1. **Should the arch that earned a best score be kept?** Only the score and the latest arch are. So an arch that you improve for the worse, clear or replace by a hint is lost once you leave the crevasse or reload. The journal could keep its word with the score, and offer it back.
+2. **Should a position also be tested wherever a climber steps onto a joint?** On the map, 143 of the 6,502 arches that stand have no line at such a place, between two tested positions. FDACBE at crevasse 2 is one. Testing there would turn some crossings that have earned a star into collapses.
+3. **Should a collapse always be seen to fold?** Of the 58,382 on the map, 270 fold by less than 1° before the blocks fall, such as ADIHebCGF at crevasse 8. In 431, such as AFBHDgE at crevasse 5, the dashed line is over 2 cm inside the snow at one of the hinges. Their hinges are rightly blamed, but another four might be too, and the page could look for those that show best.
+4. **Should every uncharted crevasse have an arch that falls?** At 14, 17 and 29, every arch that lands stands. Throwing those away would change crevasses that journals have been saved at.
+5. **Should blocks be able to slide?** They can't. On the map, the line of an arch that stands presses on a joint at up to 43° from square, which takes a friction of 0.93. A limit would be a second way to fall, which the brief doesn't have.
+6. **Should the journal outlast a crash?** It's in local storage, where a browser that's killed can lose the last minute, and two tabs that save within a few milliseconds can lose one change. `storage.records` wouldn't, but saved journals would have to be moved there.
+
 ## Playing
 
 1. **Land the arch.** Click a wedge in the pile to add it. Click a block or its card to flip it, and drag it to move it. The angles have to add up to the far ledge's, and the arch has to end in the ring.
@@ -32,6 +43,7 @@ The brief leaves the rest open, and these were decided here.
 - A collapse folds at its four hinges, each opening all the time, until the fastest has turned by 20°. It stops sooner if a hinge would start to shut again, so a few folds are too slight to see, though their hinges are marked like any other.
 - Each crevasse has a guide's arch, which is known to stand. Any crossing earns a star. Two take two fifths of the snow that the guide's arch has to spare, and three take four fifths.
 - A hint keeps as much of the start of your arch as matches the guide's, and lays the guide's next wedge. It costs no stars.
+- A wedge that's still in hand when you go to another crevasse is left behind.
 - A saved journal may name any crevasse. A number below 1 opens the first, and so does going on from the largest number that there is.
 
 ## What's proved
@@ -57,7 +69,7 @@ These hold for every pile, order and party, whenever the calculation returns. Th
 - The stars are those that the rule above gives, for a margin and the guide's. That the page passes in the right two is only tested.
 - The journal keeps a first or a better crossing with its margin and its stars, and changes nothing else. A worse crossing never replaces a better one.
 
-No sum overflows in the five files that do sums with a crevasse's number, or pass it on: game, scenery, uncharted, panel and route.
+No sum with a crevasse's number overflows in game, scenery, uncharted, panel or route. The number also passes through app, scene, plan and journal, where that's only tested.
 
 ## What's checked as it runs
 
@@ -74,10 +86,10 @@ site/src/plain.tests works out the same arches in a second way, in floating poin
 - **Turning wedges into joints and weights, and measuring the gap,** which use floating point. They're compared with that model, and with figures worked out by hand.
 - **The verdicts as a whole.** They agree with the model on those arches and on generated ones, down to the position at which each falls. They also agree with trying every four hinges, and with the known least thickness of a half circle.
 - **The snow to spare.** At each position it's less than 3 mm below the model's best, and less than 1 mm above.
-- **That there's a way across** each charted crevasse.
+- **That there's a way across** each charted crevasse, and that a sample of the uncharted ones haven't changed under saved journals.
 - **The fold.** Each of those collapses opens at all four blamed corners and nowhere else, and no blamed joint turns back. After that fold, the tumbling blocks and the swinging rope are just for show.
-- **Everything else that's drawn or said.** Tests read back the line, the blocks, the climbers, the chart and the hinges' marks. After every event in a test, the crossing that's shown has to be of the arch that's shown.
-- **Clicking, dragging by mouse and by finger, the keys, Undo and saving.** After every event in a test, the arch that's shown has to be the one that's saved. The tests include random play against a model, two tabs at once, full storage, and journals that were written by hand. The fingers are Chromium's simulated ones, and not a real phone's.
+- **Everything else that's drawn or said.** Tests read back the line, the blocks, the climbers, the chart and the hinges' marks, which are the only dots in a collapse. After every event in a test, the crossing that's shown has to be of the arch that's shown.
+- **Clicking, dragging by mouse and by finger, the keys, Undo and saving.** After every event in a test, the arch that's shown has to be the one that's saved. The tests include random play against a model, two tabs at once, held keys, leaving with a wedge in hand, full storage, and journals that were written by hand. The fingers are Chromium's simulated ones, and not a real phone's.
 
 ## The code
 

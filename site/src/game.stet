@@ -1,6 +1,6 @@
 // Which crevasse the player is at, and the arch that they're building there.
 
-// A saved journal can name any crevasse, so each file that uses its number has this line.
+// A saved journal can name any crevasse, so a sum with its number mustn't overflow.
 must only panic explicitly
 
 import storage
