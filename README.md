@@ -20,6 +20,7 @@ The brief doesn't settle these. Each says what the page does today, and what it 
 4. **Should every uncharted crevasse have an arch that falls?** At 14, 17 and 29, every arch that lands stands. Throwing those away would change crevasses that journals have been saved at.
 5. **Should blocks be able to slide?** They can't. On the map, the line of an arch that stands presses on a joint at up to 43° from square, which takes a friction of 0.93. A limit would be a second way to fall, which the brief doesn't have.
 6. **Should the journal outlast a crash?** It's in local storage, where a browser that's killed can lose the last minute, and two tabs that save within a few milliseconds can lose one change. `storage.records` wouldn't, but saved journals would have to be moved there.
+7. **Should the snow to spare be measured more finely?** The search rounds to whole millimeters, and has come out 3.9 mm short on a made-up arch, though under 3 mm on each one that was tried from the game. A finer search would shift the stars' thresholds, and change some uncharted crevasses.
 
 ## Playing
 
@@ -85,7 +86,7 @@ site/src/plain.tests works out the same arches in a second way, in floating poin
 
 - **Turning wedges into joints and weights, and measuring the gap,** which use floating point. They're compared with that model, and with figures worked out by hand.
 - **The verdicts as a whole.** They agree with the model on those arches and on generated ones, down to the position at which each falls. They also agree with trying every four hinges, and with the known least thickness of a half circle.
-- **The snow to spare.** At each position it's less than 3 mm below the model's best, and less than 1 mm above.
+- **The snow to spare.** At each position on the map it's less than 3 mm below the model's best, and less than 1 mm above. A generated arch is allowed more below where its line runs almost along a joint, which magnifies the rounding. That never affects whether it stands.
 - **That there's a way across** each charted crevasse, and that a sample of the uncharted ones haven't changed under saved journals.
 - **The fold.** Each of those collapses opens at all four blamed corners and nowhere else, and no blamed joint turns back. After that fold, the tumbling blocks and the swinging rope are just for show.
 - **Everything else that's drawn or said.** Tests read back the line, the blocks, the climbers, the chart and the hinges' marks, which are the only dots in a collapse. After every event in a test, the crossing that's shown has to be of the arch that's shown.

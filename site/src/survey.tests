@@ -8,12 +8,30 @@ import ./uncharted
 
 // The two have to stop at the same position. The page pares the joints by whole millimeters and
 // rounds their ends, so its line may have up to 3 mm less to spare than the very best.
-fn expect_as_modeled(it: Crevasse, word: Str, crossed: Crossing) {
+fn expect_as_modeled(it: Crevasse, word: Str, crossed: Crossing, may_graze: Bool = false) {
   (margins, walk) = (crossed.margins(), plain.walk(it, word))
   expect (word, margins.size, crossed.collapse is none) == (word, walk.margins.size, walk.is_over)
   for step, margin in margins {
-    expect margin >= 0 and -3.0 < F64(margin) - walk.margins[step] < 1.0
+    slack = 3.0 + if may_graze { 0.7 * max(steepest_slant(crossed, step) - 1.0, 0.0) } else { 0.0 }
+    expect margin >= 0 and -slack < F64(margin) - walk.margins[step] < 1.0
   }
+}
+
+// The most millimeters that the line runs along a joint for each one across it. A rounded end can
+// be 0.7 mm off its joint, and a line that grazes the joint makes that many times as much of it.
+fn steepest_slant(crossed: Crossing, step: Int) -> F64 {
+  (line, built) = (crossed.lines[step], crossed.arch)
+  climbers = crossed.party.at(built, step).filter(climber => climber.x >= built.near_edge())
+  var steepest = 0.0
+  for i, joint in built.joints {
+    carried = built.blocks[..i].sum(block => block.weight.kilograms)
+      + climbers.filter(climber => climber.x < joint.top.x).sum(climber => climber.kilograms)
+    (push, lift) = (F64(line.push), F64(line.lift - line.scale * carried))
+    (x, y) = (F64(joint.top.x - joint.under.x), F64(joint.top.y - joint.under.y))
+    steepest = max(steepest, ((push * x + lift * y) / (push * y - lift * x)).abs())
+  }
+
+  steepest
 }
 
 test "the guide's arch has the model's margin at every step, on the map and past it" {
@@ -43,7 +61,7 @@ fn expect_as_modeled_anywhere(
   if built.overhangs() { return }
   crossed =
     Crevasse { ..it, seat: built.end }.cross(it.layout_of(word)) else panic("it should land")
-  expect_as_modeled(it, word, crossed)
+  expect_as_modeled(it, word, crossed, may_graze: true)
 }
 
 test "an arch of any wedges, under any party, is crossed as the model says" (
@@ -66,6 +84,13 @@ test "an arch of any wedges, under any party, is crossed as the model says" (
 test "the two agree on an arch that stands only by the way that half a millimeter is rounded" {
   sizes = [(757, 8), (600, 35), (600, 5), (632, 5), (655, 5), (1038, 5)]
   expect_as_modeled_anywhere(sizes, "ABCDEF", 60, 310, Party { kilograms: [0, 92, 0], rope: 639 })
+}
+
+// At step 56 the line has 45 mm to spare, where the best has 48.9 mm.
+test "a line that grazes a joint has a little less to spare, and the verdict is the same" {
+  sizes = [(600, 5), (600, 34), (600, 7), (600, 39), (600, 5), (600, 5)]
+  party = Party { kilograms: [0, 125, 0], rope: 1054 }
+  expect_as_modeled_anywhere(sizes, "AbCDeF", 60, 280, party)
 }
 
 // How many arches land at each charted crevasse, and how many of those stand.
