@@ -18,7 +18,7 @@ The brief doesn't settle these. Each says what the page does today, and what it 
 2. **Should a position also be tested wherever a climber steps onto a joint?** On the map, 143 of the 6,502 arches that stand have no line at such a place, between two tested positions. FDACBE at crevasse 2 is one. Testing there would turn some crossings that have earned a star into collapses.
 3. **Should a collapse always be seen to fold?** Of the 58,382 on the map, 270 fold by less than 1° before the blocks fall, such as ADIHebCGF at crevasse 8. In 431, such as AFBHDgE at crevasse 5, the dashed line is over 2 cm inside the snow at one of the hinges. Their hinges are rightly blamed, but another four might be too, and the page could look for those that show best.
 4. **Should every uncharted crevasse have an arch that falls?** At 14, 17 and 29, every arch that lands stands. Throwing those away would change crevasses that journals have been saved at.
-5. **Should blocks be able to slide?** They can't. On the map, the line of an arch that stands presses on a joint at up to 43° from square, which takes a friction of 0.93. A limit would be a second way to fall, which the brief doesn't have.
+5. **Should blocks be able to slide, or be crushed?** They can't, so a line may press at any slant and with any force. On the map, the line of an arch that stands presses on a joint at up to 43° from square, which takes a friction of 0.93, and pushes the ledges apart by up to 1.3 tonnes. A limit would be a second way to fall, which the brief doesn't have.
 6. **Should the journal outlast a crash?** It's in local storage, where a browser that's killed can lose the last minute, and two tabs that save within a few milliseconds can lose one change. `storage.records` wouldn't, but saved journals would have to be moved there.
 7. **Should the snow to spare be measured more finely?** The search rounds to whole millimeters, and has come out 3.9 mm short on a made-up arch, though under 3 mm on each one that was tried from the game. A finer search would shift the stars' thresholds, and change some uncharted crevasses.
 

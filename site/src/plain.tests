@@ -107,8 +107,9 @@ fn has_line(shape: Shape, climbers: [Weight], spare: F64) -> Bool {
     tops.push(limit(shape, climbers, joint, face.top - inward))
   }
 
+  // Snow can't be crushed, so a chain that's nearly straight may stand by a huge force.
   var forces: List<Dot> =
-    [45.0, 135.0, 225.0, 315.0].map(degrees => pointing(degrees) * 1_000_000.0)
+    [45.0, 135.0, 225.0, 315.0].map(degrees => pointing(degrees) * 10_000_000_000.0)
   for under in unders {
     for top in tops {
       cut(edit forces, under.at - top.at, under.moment - top.moment)

@@ -93,6 +93,12 @@ test "a line that grazes a joint has a little less to spare, and the verdict is 
   expect_as_modeled_anywhere(sizes, "AbCDeF", 60, 280, party)
 }
 
+// Three of its corners are all but in line, and it takes a force of 800 tonnes.
+test "the two agree on a chain that stands only by jamming between the ledges" {
+  sizes = [(760, 13), (786, 34), (600, 7), (795, 13), (985, 27), (662, 11)]
+  expect_as_modeled_anywhere(sizes, "AbCDeF", 53, 291, Party { kilograms: [0, 0, 3], rope: 600 })
+}
+
 // How many arches land at each charted crevasse, and how many of those stand.
 const landing_counts = [30, 94, 68, 1705, 5354, 6579, 16368, 34686]
 const standing_counts = [30, 50, 41, 483, 776, 702, 1749, 2671]
