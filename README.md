@@ -10,31 +10,22 @@ It's a web page of HTML and SVG, written in Stet, whose pages are experimental. 
     slow/every-arch.sh  # tests every arch that lands on the map, in a few minutes
     stet release        # writes the site to site/dist
 
-## Open questions
-
-The brief doesn't settle these. Each says what the page does today, and what it could do.
-
-1. **Should the arch that earned a best score be kept?** Only the score and the latest arch are. So an arch that you improve for the worse, clear or replace by a hint is lost once you leave the crevasse or reload. The journal could keep its word with the score, and offer it back.
-2. **Should a position also be tested wherever a climber steps onto a joint?** On the map, 143 of the 6,502 arches that stand have no line at such a place, between two tested positions. FDACBE at crevasse 2 is one. Testing there would turn some crossings that have earned a star into collapses.
-3. **Should a collapse always be seen to fold?** Of the 58,382 on the map, 270 fold by less than 1° before the blocks fall, such as ADIHebCGF at crevasse 8. In 431, such as AFBHDgE at crevasse 5, the dashed line is over 2 cm inside the snow at one of the hinges. Their hinges are rightly blamed, but another four might be too, and the page could look for those that show best.
-4. **Should every uncharted crevasse have an arch that falls?** At 14, 17 and 29, every arch that lands stands. Throwing those away would change crevasses that journals have been saved at.
-5. **Should blocks be able to slide, or be crushed?** They can't, so a line may press at any slant and with any force. On the map, the line of an arch that stands presses on a joint at up to 43° from square, which takes a friction of 0.93, and pushes the ledges apart by up to 1.3 tonnes. A limit would be a second way to fall, which the brief doesn't have.
-6. **Should the journal outlast a crash?** It's in local storage, where a browser that's killed can lose the last minute, and two tabs that save within a few milliseconds can lose one change. `storage.records` wouldn't, but saved journals would have to be moved there.
-7. **Should the snow to spare be measured more finely?** The search rounds to whole millimeters, and has come out 3.9 mm short on a made-up arch, though under 3 mm on each one that was tried from the game. A finer search would shift the stars' thresholds, and change some uncharted crevasses.
-
 ## Playing
 
 1. **Land the arch.** Click a wedge in the pile to add it. Click a block or its card to flip it, and drag it to move it. The angles have to add up to the far ledge's, and the arch has to end in the ring.
 2. **Send the climbers.** The orange line is the path by which weight presses through the blocks.
 3. **Look back.** Drag along the chart to replay the crossing. After a collapse, the four hinges are marked by red dots, and the line that came nearest to fitting is dashed.
 
-There are eight charted crevasses, and after them as many more as you like, each made from its number. The browser keeps your latest arch and your best score at each, and tabs that are at the same crevasse share its arch. Undo goes back as far as your arrival at the crevasse, the last reload or another tab's change. `?` lists the keys, of which only Undo and Redo repeat when they're held.
+There are eight charted crevasses, and after them as many more as you like, each made from its number. At each, the browser keeps your latest arch, and your best score with the arch that earned it, which Best arch lays again. Tabs that are at the same crevasse share its arch. Undo goes back as far as your arrival at the crevasse, the last reload or another tab's change. `?` lists the keys, of which only Undo and Redo repeat when they're held.
 
 ## The rules
 
 - **Each block is used at most once.**
 - **The arch stands only if the page finds a thrust line through every joint, at each tested position of the climbers.** A position is tested every 5 cm, from when all three are on the near ledge until all three are on the far one.
 - **A collapse is shown at the joints that the calculation blamed.**
+- **An arch that the page kept as best, sent again, earns exactly the score that's kept with it.** Every finished crossing is scored, by its own crevasse's guide.
+- **Only a better crossing replaces a best arch,** whatever is done in this tab or another.
+- **A tab that slept doesn't erase another's arch.** Each control changes the newest saved arch, as it would in a tab that was awake. So Clear, Hint and Best arch still replace that arch, and Undo brings it back.
 
 The brief leaves the rest open, and these were decided here.
 
@@ -44,8 +35,21 @@ The brief leaves the rest open, and these were decided here.
 - A collapse folds at its four hinges, each opening all the time, until the fastest has turned by 20°. It stops sooner if a hinge would start to shut again, so a few folds are too slight to see, though their hinges are marked like any other.
 - Each crevasse has a guide's arch, which is known to stand. Any crossing earns a star. Two take two fifths of the snow that the guide's arch has to spare, and three take four fifths.
 - A hint keeps as much of the start of your arch as matches the guide's, and lays the guide's next wedge. It costs no stars.
+- A first or a better crossing is kept with its arch, flips included. A tie, a worse crossing or a collapse changes neither.
+- A score from an older journal has no arch until a crossing ties or beats it, and then has that crossing's arch and stars. A kept arch that was written by hand is read as a latest arch is, skipping whatever isn't a wedge or names one twice.
+- Best arch is one change like any other: it's saved, it calls the climbers back, and Undo reverses it. It sends nobody, and is disabled when no arch is kept or that arch is already laid.
+- The view pulls back to keep every block on the screen, and clear of the heading and the cards. It holds still while a block is dragged in the picture. On a phone on its side, the arch, both checks and the button to send stay in sight of every card.
 - A wedge that's still in hand when you go to another crevasse is left behind.
 - A saved journal may name any crevasse. A number below 1 opens the first, and so does going on from the largest number that there is.
+
+## Limits
+
+- Positions between the tested ones aren't tried. On the map, 143 of the 6,502 arches that stand would fall where a climber steps onto a joint.
+- A few collapses fold by less than 1°, or have a hinge where the dashed line is over 2 cm inside the snow.
+- At some uncharted crevasses, such as 14, 17 and 29, every arch that lands stands.
+- Blocks never slide or crush, however hard or aslant the line presses.
+- The journal is in local storage. A browser that's killed can lose the last minute, and two tabs that save within a few milliseconds can lose one change.
+- The snow to spare is searched for in whole millimeters, and can come out 3 or 4 mm short.
 
 ## What's proved
 
