@@ -71,8 +71,8 @@ pub fn go_to(next: Int) {
 pub fn go_on() { go_to(@number.checked_add(1) else 1) }
 
 pub fn record_crossing(margin: Int) {
-  (at, guides_margin) = (@number, @par)
-  @saved.change(it => it.record(at, margin, guides_margin))
+  (at, word, guides_margin) = (@number, @order.word(), @par)
+  @saved.change(it => it.record(at, word, margin, guides_margin))
 }
 
 fn change(make_change: fn(edit Layout)) {

@@ -1,10 +1,11 @@
-// What's kept between visits: the arch at each crevasse, and the best crossing of it.
+// What's kept between visits: the latest arch at each crevasse, and the best crossing of it.
 import json { Json }
 
 pub type Stars = Int where 1 <= it <= 3
 
-// `margin` is the millimeters that were to spare.
-pub data Score { margin: Int, stars: Stars }
+// `margin` is the millimeters that were to spare, and `arch` is the word for the arch that had
+// them. Older journals didn't keep that.
+pub data Score { margin: Int, stars: Stars, arch: Text? = none }
 Score is Json
 
 pub data Journal { at: Int = 1, arches: Map<Int, Text> = Map(), scores: Map<Int, Score> = Map() }
@@ -58,10 +59,23 @@ pub fn Journal.stops_after(self, last_charted: Int) -> List<Int> {
   (@scores.keys().filter(number => number > last_charted) + [next]).sorted()
 }
 
-pub fn Journal.record(edit self, number: Int, margin: Int, par: Int) {
-  // A first or a better crossing is kept with the stars that it earned, and nothing else changes.
-  spec is_best = not ((old @scores).get(number) is some(best) and best.margin >= margin)
-  claim if is_best { @scores.get(number) == score(margin, par) } else { identical(self, old self) }
+pub fn Journal.record(edit self, number: Int, word: Str, margin: Int, par: Int) {
+  // A first or a better crossing is kept with its arch and the stars that it earned, and so is a
+  // tie with a score that has no arch. Nothing else changes.
+  spec is_best = match (old @scores).get(number) {
+    none => true
+    some(best) => margin > best.margin or (margin == best.margin and best.arch is none)
+  }
+
+  claim if is_best {
+    @scores.get(number) is some(kept)
+      and kept.arch == word
+      and kept.margin == margin
+      and kept.stars == score(margin, par).stars
+  } else {
+    identical(self, old self)
+  }
+
   claim every other: Int {
     other == number or @scores.get(other) == (old @scores).get(other)
   }
@@ -74,6 +88,15 @@ pub fn Journal.record(edit self, number: Int, margin: Int, par: Int) {
     @scores.get(other) is some(now) and now.margin >= was.margin
   }
 
-  if @scores.get(number) is some(best) and best.margin >= margin { return }
-  @scores[number] = score(margin, par)
+  // An arch that's kept is lost only to a better one.
+  claim every other, was in old @scores {
+    was.arch is none
+      or (@scores.get(other) is some(now) and (now == was or now.margin > was.margin))
+  }
+
+  if @scores.get(number) is some(best) {
+    if best.margin > margin or (best.margin == margin and best.arch is not none) { return }
+  }
+
+  @scores[number] = Score { ..score(margin, par), arch: Text(word) }
 }

@@ -1,3 +1,26 @@
 test "two stars take two fifths of the guide's margin, and three take four fifths" {
   expect [0, 21, 22, 43, 44].map(margin => Int(score(margin, 54).stars)) == [1, 1, 2, 2, 3]
 }
+
+test "a first or a better crossing is kept with its arch, and a tie or a worse one isn't" {
+  var journal = Journal {}
+  for (word, margin, kept) in [
+    ("Ab", 0, Score { margin: 0, stars: 1, arch: "Ab" }),
+    ("bA", 0, Score { margin: 0, stars: 1, arch: "Ab" }),
+    ("BC", 30, Score { margin: 30, stars: 2, arch: "BC" }),
+    ("CB", 29, Score { margin: 30, stars: 2, arch: "BC" }),
+    ("cA", 31, Score { margin: 31, stars: 2, arch: "cA" }),
+  ] {
+    journal.record(2, word, margin, 54)
+    expect journal.scores[2] == kept
+  }
+}
+
+// These stars were written by hand, and aren't what the arch would earn if it were sent again.
+test "an old score gets an arch from a tie, along with the stars that the tie earned" {
+  var journal = json.decode<Journal>(`{"scores":[[2,{"margin":28,"stars":3}]]}`)
+  journal.record(2, "BECDAF", 27, 54)
+  expect journal.scores[2] == Score { margin: 28, stars: 3 }
+  journal.record(2, "BEDAFC", 28, 54)
+  expect journal.scores[2] == Score { margin: 28, stars: 2, arch: "BEDAFC" }
+}
