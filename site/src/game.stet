@@ -28,6 +28,9 @@ pub var version = 0
 pub live scores = @saved.value.scores
 pub live uncharted_stops = @saved.value.stops_after(charted.crevasses.size)
 
+// The arch that earned the best score here, if it was kept.
+pub live best = @scores.get(@number)?.arch.map(word => @crevasse.layout_of(word))
+
 pub live guide = @crevasse.layout_of(@crevasse.guide)
 
 // The margin of the guide's arch.
@@ -77,10 +80,11 @@ pub fn record_crossing(margin: Int) {
 
 fn change(make_change: fn(edit Layout)) {
   catch_up()
-  before = @order
-  make_change(edit @order)
-  if @order == before { return }
-  @history.record(before)
+  var changed = @order
+  make_change(edit changed)
+  if changed == @order { return }
+  @history.record(@order)
+  @order = changed
   note_change()
 }
 
@@ -104,4 +108,5 @@ pub fn add(id: Int) { change(it => it.add(Placed { id })) }
 pub fn flip(id: Int) { change(it => it.flip(id)) }
 pub fn take_out(id: Int) { change(it => it.take_out(id)) }
 pub fn clear() { change(it => it.clear()) }
+pub fn lay_best() { change(it => if @best is some(kept) { it = copy kept }) }
 pub fn rearrange(to: Layout) { change(it => it = copy to) }

@@ -1,4 +1,4 @@
-import test_tabs { BrowserTab, css }
+import test_tabs { BrowserTab, css, open_blank_tab }
 import ./spot { Spot }
 
 // The arch in the picture as a word, with a small letter for each block that's drawn flipped.
@@ -48,6 +48,22 @@ pub fn cross(tab: BrowserTab, word: Str) {
   lay(tab, word)
   tab.click("Send the climbers")
   tab.click("Skip to the end")
+}
+
+// The stars and the margin that the route shows for a crevasse, which has no margin until it's crossed.
+pub fn on_route(tab: BrowserTab, number: Int) -> (Int, Text) {
+  tab.click("Route")
+  stars = tab.count(css("#stop-{number} .earned"))
+  margin = tab.texts(css("#stop-{number} .stop-score small")).join("")
+  tab.click("Close")
+  (stars, margin)
+}
+
+pub fn open_journal(text: Str, browser: Str = "tab") -> BrowserTab {
+  tab = open_blank_tab(browser: browser)
+  tab.store(:local, "journal", text)
+  tab.visit("/")
+  tab
 }
 
 // The numbers in an element's CSS transform, which begins with a `translate`.

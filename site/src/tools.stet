@@ -7,7 +7,7 @@ import ./help { Help }
 import ./panel
 import ./route { Route }
 
-type Tool = undo | redo | clear | hint | send | route | help
+type Tool = undo | redo | clear | best | hint | send | route | help
 
 const commands: List<Command<Tool>> = [
   Command { id: :send, label: "Send the climbers, or go on", keys: "s" },
@@ -33,6 +33,7 @@ fn use(tool: Tool) {
     :undo => game.go_back()
     :redo => game.go_forward()
     :clear => game.clear()
+    :best => game.lay_best()
     :hint => give_hint()
     :send => panel.do_next()
     :route | :help => @open = tool
@@ -59,6 +60,9 @@ pub view Tools() {
       icon={icons.eraser}
       is_enabled={not game.order.chain.is_empty()}
     />
+    <button disabled={game.best is none or game.best == game.order} on.click={use(:best)}>
+      <Icon name={icons.trophy}/>"Best arch"
+    </button>
     <button disabled={game.order == game.guide} on.click={use(:hint)}>
       <Icon name={icons.lightbulb}/>"Hint"
     </button>
