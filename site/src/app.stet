@@ -7,6 +7,9 @@ import ./scene { Scene }
 import ./tools
 import ./words
 
+// Whichever control is used, the tab reads the journal again before it saves an arch.
+claim before game.note_change() { game.catch_up called }
+
 view Page() {
   <main class="game dark sky-{game.number % 4}" on.keydown={tools.press(event)}>
     <header>

@@ -78,6 +78,8 @@ pub fn record_crossing(margin: Int) {
   @saved.change(it => it.record(at, word, margin, guides_margin))
 }
 
+// This takes an edit and not a whole arch, since one that was worked out before catching up would
+// erase another tab's.
 fn change(make_change: fn(edit Layout)) {
   catch_up()
   var changed = @order
@@ -106,7 +108,19 @@ pub fn go_forward() {
 
 pub fn add(id: Int) { change(it => it.add(Placed { id })) }
 pub fn flip(id: Int) { change(it => it.flip(id)) }
+pub fn put(id: Int, position: Int) { change(it => it.put(id, position)) }
 pub fn take_out(id: Int) { change(it => it.take_out(id)) }
 pub fn clear() { change(it => it.clear()) }
 pub fn lay_best() { change(it => if @best is some(kept) { it = copy kept }) }
-pub fn rearrange(to: Layout) { change(it => it = copy to) }
+
+// Returns whether the hint took any wedges out.
+pub fn take_hint() -> Bool {
+  var removes_some = false
+  change(it => {
+    hinted = it.toward(@guide)
+    removes_some = not hinted.chain.starts_with(it.chain)
+    it = hinted
+  })
+
+  removes_some
+}

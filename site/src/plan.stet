@@ -22,8 +22,12 @@ pub live board = sortable.board(
   placed => piece(placed.id),
   placed => "wedge {layout.letter(placed.id)}",
   flow: :across,
-  on.move: game.rearrange(after(value)),
+  on.move: make(value),
 )
+
+fn make(move: sortable.Move<Piece>) {
+  if move.to.list == arch_row { game.put(move.id.id, move.to.index) } else { game.take_out(move.id.id) }
+}
 
 fn after(move: sortable.Move<Piece>) -> Layout {
   id = move.id.id
@@ -51,7 +55,7 @@ pub fn hold(held: Piece, pointer: Spot) {
 }
 
 pub fn drop() {
-  game.rearrange(@order)
+  if @grip is some(held) { game.put(held.piece.id, held.position) }
   let_go()
 }
 

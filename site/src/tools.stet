@@ -41,11 +41,7 @@ fn use(tool: Tool) {
 }
 
 fn give_hint() {
-  if game.order == game.guide { return }
-  hinted = game.order.toward(game.guide)
-  removes_some = hinted.chain.size <= game.order.chain.size
-  game.rearrange(hinted)
-  if removes_some {
+  if game.take_hint() {
     toasts.show("The guide’s arch goes another way. Undo brings yours back.")
   }
 }

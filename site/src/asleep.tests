@@ -1,0 +1,120 @@
+// A tab that slept, and so didn't hear what another tab saved.
+import json
+import test_tabs { BrowserTab, wait }
+import ./helpers { block, drawn_word, open_journal, travel }
+import ./journal { Journal, Score }
+
+with test_tabs
+
+// The arch is CDA, and every tool is enabled.
+fn sleeper() -> BrowserTab {
+  tab = open_journal(`{"arches":[[1,"CD"]],"scores":[[1,{"margin":110,"stars":3,"arch":"EDCAB"}]]}`)
+  for control in ["Add A", "Flip D", "Undo"] { tab.click(control) }
+  wait(1s)
+  tab
+}
+
+fn saved(tab: BrowserTab) -> Journal { json.decode<Journal>(tab.stored(:local, "journal") else "") }
+
+// `leaves` is what the control makes of the other tab's arch, which is bADC.
+table Control      | leaves: Str {
+  add              | "bADCE"
+  flip_card        | "bADc"
+  flip_block       | "bADc"
+  take_out         | "bAD"
+  drag_card        | "bACD"
+  drag_card_in     | "EbADC"
+  drag_card_out    | "bDC"
+  move_by_keys     | "bCAD"
+  drag_block       | "AbDC"
+  undo             | "bADC"
+  redo             | "bADC"
+  undo_by_keys     | "bADC"
+  redo_by_keys     | "bADC"
+  clear            | ""
+  hint             | "C"
+  best             | "EBCDA"
+  stay             | "bADC"
+  leave_and_return | "bADC"
+}
+
+fn use(tab: BrowserTab, control: Control) {
+  match control {
+    :add => tab.click("Add E")
+    :flip_card => tab.click("Flip C")
+    :flip_block => tab.click(block("C"))
+    :take_out => tab.click("Take out C")
+    :drag_card => tab.drag("Flip C", "Flip A")
+    :drag_card_in => tab.drag("Add E", "Flip C")
+    :drag_card_out => tab.drag("Flip A", "Add B")
+    :move_by_keys => {
+      tab.press_in("Move wedge C", "space")
+      for key in ["right", "space"] { tab.press(key) }
+    }
+    :drag_block => tab.drag(block("A"), block("C"))
+    :undo => tab.click("Undo")
+    :redo => tab.click("Redo")
+    :undo_by_keys => tab.press("ctrl+z")
+    :redo_by_keys => tab.press("ctrl+shift+z")
+    :clear => tab.click("Clear the arch")
+    :hint => tab.click("Hint")
+    :best => tab.click("Best arch")
+    :stay => travel(tab, 1)
+    :leave_and_return => for number in [2, 1] { travel(tab, number) }
+  }
+}
+
+test "each control of a tab that slept acts on the other tab's arch, and Undo brings that back" {
+  set_time_limit(120s)
+  control = each(Control.all)
+  tab = sleeper()
+  others = Journal {
+    arches: Map.of([(1, Text("bADC")), (2, Text("FB"))], it => it),
+    scores: Map.of([1], at => (at, Score { margin: 132, stars: 3, arch: "EBCDA" })),
+  }
+
+  tab.store(:local, "journal", json.encode(others), is_heard: false)
+  use(tab, control)
+  expect drawn_word(tab) == control.leaves and saved(tab).arches[1] == control.leaves
+  expect tab.is_disabled("Redo")
+  tab.press("ctrl+z")
+  expect saved(tab) == others and tab.is_disabled("Undo")
+}
+
+test "a hint in a tab that slept goes by the other tab's arch, and says if it takes that apart" {
+  (word, hinted, is_told) =
+    each(("C", "CD", false), ("CDABE", "CDABE", false), ("CDEAB", "CDA", true))
+  tab = sleeper()
+  tab.store(:local, "journal", `{"arches":[[1,"` + word + `"]]}`, is_heard: false)
+  tab.click("Hint")
+  expect drawn_word(tab) == hinted
+  expect tab.is_visible("The guide’s arch goes another way. Undo brings yours back.") == is_told
+}
+
+test "Redo in a tab that slept doesn't erase another's arch" {
+  tab = open_journal("\{}")
+  tab.click("Flip D")
+  tab.click("Undo")
+  tab.store(:local, "journal", `{"arches":[[1,"EBADC"]]}`, is_heard: false)
+  tab.click("Redo")
+  tab.reload()
+  expect drawn_word(tab) == "EBADC"
+}
+
+// EBCDA has 132 mm to spare, and the other tab saves its crossing while this one's is under way.
+test "a tab that slept keeps the arch that it crossed, but only if that beats the other tab's" {
+  set_time_limit(120s)
+  (margin, word, kept) =
+    each((110, "EDCAB", "EBCDA"), (132, "ECBDA", "ECBDA"), (135, "CDABE", "CDABE"))
+  tab = open_journal(`{"arches":[[1,"EBCDA"]]}`)
+  tab.click("Send the climbers")
+  others = Journal {
+    arches: Map.of([1], at => (at, Text("AB"))),
+    scores: Map.of([1], at => (at, Score { margin, stars: 3, arch: Text(word) })),
+  }
+
+  tab.store(:local, "journal", json.encode(others), is_heard: false)
+  tab.click("Skip to the end")
+  expect saved(tab).scores[1] == Score { margin: max(margin, 132), stars: 3, arch: Text(kept) }
+  expect drawn_word(tab) == "AB" and saved(tab).arches == others.arches
+}
