@@ -1,7 +1,7 @@
 // A tab that slept, and so didn't hear what another tab saved.
 import json
 import test_tabs { BrowserTab, wait }
-import ./helpers { block, drawn_word, open_journal, travel }
+import ./helpers { block, drawn_word, open_journal, saved, travel }
 import ./journal { Journal, Score }
 
 with test_tabs
@@ -13,8 +13,6 @@ fn sleeper() -> BrowserTab {
   wait(1s)
   tab
 }
-
-fn saved(tab: BrowserTab) -> Journal { json.decode<Journal>(tab.stored(:local, "journal") else "") }
 
 // `leaves` is what the control makes of the other tab's arch, which is bADC.
 table Control      | leaves: Str {

@@ -2,6 +2,7 @@
 import ./crossing { Crossing }
 import ./fall
 import ./game
+import ./journal
 import ./plan
 import ./walk
 
@@ -37,6 +38,14 @@ tested claim if @crossing is some(it) { it.arch == plan.built and it.party == ga
 // Nothing is blamed before the climbers get to the position that has no line.
 tested claim if @collapse is not none { @tested_step == @margins.size }
 
+// However a crossing came to its end, it has been scored, and by this crevasse's guide.
+tested claim if @is_over and @margin is some(margin) {
+  stars = journal.score(margin, game.par).stars
+  game.scores.get(game.number) is some(kept)
+    and (kept.margin > margin
+      or (kept.margin == margin and kept.stars == stars and kept.arch is not none))
+}
+
 pub fn start() {
   @latest = game.crevasse.cross(game.order)
   @latest_version = game.version
@@ -50,6 +59,9 @@ pub fn cancel() { @latest = none }
 
 // Goes straight to the end.
 pub fn finish() {
+  // There's no way out of here that leaves a crossing unscored.
+  claim if old @margin is some(margin) { game.record_crossing(margin) called }
+
   it = @tried else return
   @step = last_drawn_step(it)
   @fall_seconds = fall.total_seconds

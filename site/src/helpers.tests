@@ -1,4 +1,6 @@
+import json
 import test_tabs { BrowserTab, css, open_blank_tab }
+import ./journal { Journal }
 import ./spot { Spot }
 
 // The arch in the picture as a word, with a small letter for each block that's drawn flipped.
@@ -50,7 +52,8 @@ pub fn cross(tab: BrowserTab, word: Str) {
   tab.click("Skip to the end")
 }
 
-// The stars and the margin that the route shows for a crevasse, which has no margin until it's crossed.
+// The stars and the margin that the route shows for a crevasse, which has no margin until it's
+// crossed.
 pub fn on_route(tab: BrowserTab, number: Int) -> (Int, Text) {
   tab.click("Route")
   stars = tab.count(css("#stop-{number} .earned"))
@@ -64,6 +67,16 @@ pub fn open_journal(text: Str, browser: Str = "tab") -> BrowserTab {
   tab.store(:local, "journal", text)
   tab.visit("/")
   tab
+}
+
+pub fn saved(tab: BrowserTab) -> Journal {
+  json.decode<Journal>(tab.stored(:local, "journal") else "\{}")
+}
+
+pub fn lay_from_another_tab(tab: BrowserTab, number: Int, word: Str) {
+  var journal = saved(tab)
+  journal.arches[number] = word
+  tab.store(:local, "journal", json.encode(journal))
 }
 
 // The numbers in an element's CSS transform, which begins with a `translate`.

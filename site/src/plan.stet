@@ -26,7 +26,11 @@ pub live board = sortable.board(
 )
 
 fn make(move: sortable.Move<Piece>) {
-  if move.to.list == arch_row { game.put(move.id.id, move.to.index) } else { game.take_out(move.id.id) }
+  if move.to.list == arch_row {
+    game.put(move.id.id, move.to.index)
+  } else {
+    game.take_out(move.id.id)
+  }
 }
 
 fn after(move: sortable.Move<Piece>) -> Layout {

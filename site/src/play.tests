@@ -1,9 +1,7 @@
 // Plays the page beside a model in which an arch is just a word.
-import json
 import random { Rng }
 import test_tabs { BrowserTab, open_tab }
-import ./helpers { drawn_word, pile, travel }
-import ./journal { Journal }
+import ./helpers { drawn_word, lay_from_another_tab, pile, saved, travel }
 
 with test_tabs
 
@@ -17,11 +15,13 @@ type Step =
   | reload
   | change_place
   | stay
+  | cross(Int)
+  | best
   | other_tab(is_here: Bool, word: Text)
 
 // Both crevasses have wedges A to E.
 fn any_step(edit rng: Rng) -> Step {
-  match rng.below(25) {
+  match rng.below(32) {
     0..=6 => :click(rng.below(5))
     7..=9 => :take_out(rng.below(5))
     10..=11 => :hint
@@ -31,12 +31,22 @@ fn any_step(edit rng: Rng) -> Step {
     18 => :reload
     19 => :change_place
     20..=21 => :stay
+    22..=25 => :cross(rng.below(4))
+    26..=28 => :best
     else => :other_tab(rng.chance(0.5), ["", "EbA", "DCBAE"][rng.below(3)])
   }
 }
 
 // The first crevasse and the third, whose guide has flipped wedges.
-data Place { number: Int, wedges: Text, guide: Text, word: Text }
+// `ways` has arches that land, each with its margin if it stands.
+data Place {
+  number: Int,
+  wedges: Text,
+  guide: Text,
+  word: Text,
+  ways: List<(Text, Int?)>,
+  best: (Text, Int)? = none,
+}
 
 fn hinted(place: Place) -> Text {
   var word = ""
@@ -48,21 +58,29 @@ fn hinted(place: Place) -> Text {
   word
 }
 
-fn save_from_another_tab(tab: BrowserTab, place: Place) {
-  var saved = json.decode<Journal>(tab.stored(:local, "journal") else "\{}")
-  saved.arches[place.number] = place.word
-  tab.store(:local, "journal", json.encode(saved))
-}
-
 // This runs in Chromium, where a few long sessions cost much less than many short ones.
-test "whatever the player does, the picture and the pile are the model's" {
+test "whatever the player does, the picture, the pile and the best arches are the model's" {
   set_time_limit(120s)
   var rng = random.new(each(1, 2, 3))
   tab = open_tab("/")
-  var here = Place { number: 1, wedges: "ABCDE", guide: "CDABE", word: "CDA" }
-  var away = Place { number: 3, wedges: "ABCDEF", guide: "FeCaDB", word: "" }
+  var here = Place {
+    number: 1,
+    wedges: "ABCDE",
+    guide: "CDABE",
+    word: "CDA",
+    ways: [("EDCAB", 110), ("CDEBA", 127), ("EBCDA", 132), ("CDABE", 135)],
+  }
+
+  var away = Place {
+    number: 3,
+    wedges: "ABCDEF",
+    guide: "FeCaDB",
+    word: "",
+    ways: [("FEdBCA", none), ("FBaDeC", 64), ("FeCaBD", 87), ("FeCaDB", 87)],
+  }
+
   var past = List<Text>(), future = List<Text>()
-  for _ in 0..60 {
+  for _ in 0..77 {
     (step, before) = (any_step(edit rng), copy here.word)
     match step {
       :click(id) => {
@@ -110,15 +128,29 @@ test "whatever the player does, the picture and the pile are the model's" {
         (here, away) = (away, here)
       }
       :stay => travel(tab, here.number)
+      :cross(way) => {
+        (word, margin) = copy here.ways[way]
+        lay_from_another_tab(tab, here.number, "")
+        lay_from_another_tab(tab, here.number, word)
+        for key in ["s", "s"] { tab.press(key) }
+        here.word = word
+        if margin is some(spare) and not (here.best is some((_, kept)) and kept >= spare) {
+          here.best = (word, spare)
+        }
+      }
+      :best => if here.best is some((word, _)) and word != before {
+        tab.click("Best arch")
+        here.word = word
+      }
       :other_tab(is_here, word) => {
         edit place = if is_here { here } else { away }
         place.word = word
-        save_from_another_tab(tab, place)
+        lay_from_another_tab(tab, place.number, word)
       }
     }
 
     match step {
-      :reload | :change_place => (past, future) = ([], [])
+      :reload | :change_place | :cross(_) => (past, future) = ([], [])
       :undo | :redo => {}
       :other_tab(_, _) => if here.word != before { (past, future) = ([], []) }
       else => if here.word != before { (past, future) = (past + [before], []) }
@@ -128,5 +160,10 @@ test "whatever the player does, the picture and the pile are the model's" {
     expect (drawn_word(tab), pile(tab)) == (here.word, spare.utf8_lossy())
     expect (tab.is_disabled("Undo"), tab.is_disabled("Redo"))
       == (past.is_empty(), future.is_empty())
+    expect tab.is_enabled("Best arch") == (here.best is some((word, _)) and word != here.word)
+    for place in [here, away] {
+      expect saved(tab).scores.get(place.number).map(it => (it.arch else "", it.margin))
+        == place.best
+    }
   }
 }
