@@ -38,7 +38,7 @@ body { background: var(--night); color: var(--ink) }
 .sky-3 { --zenith: #2a1e58; --midsky: #b3527c; --horizon: #ffb367; --far-range: #9c5487; --near-range: #4a3474; --starlight: 0.3 }
 .sky-0 { --zenith: #060c26; --midsky: #14305c; --horizon: #3a8b98; --far-range: #2f5484; --near-range: #1b3160; --starlight: 0.9 }
 
-.game { display: grid; grid-template: auto minmax(16rem, 1fr) auto / minmax(0, 1fr); min-height: 100dvh; overflow: clip }
+.game { display: grid; grid-template: auto minmax(10.2rem, 1fr) auto / minmax(0, 1fr); min-height: 100dvh; overflow: clip }
 
 /* The scenery spills out of the stage, and the header and the bench are drawn over it. */
 .stage { position: relative }
@@ -52,7 +52,7 @@ body { background: var(--night); color: var(--ink) }
 .count { opacity: 0.6 }
 
 @media (min-width: 900px) {
-  .game > header { margin-bottom: -5.8rem }
+  .game { --heading-overlap: 5.8rem }
 }
 
 .dock { z-index: 1; display: grid; grid-template-columns: minmax(0, 1fr) 21rem; gap: 1.25rem; padding: 0.9rem 1.5rem 1rem; background: rgb(11 21 48 / 0.9); border-top: 1px solid var(--edge) }

@@ -88,10 +88,12 @@ var pointed_at: Int? = none
 
 pub fn point_at(id: Int?) { @pointed_at = id }
 
-// Where that wedge would go if it were added.
-pub live next_block = if @pointed_at is some(id) and not @board.is_pressed and not @fit.lands {
+// The arch that adding that wedge would make, and where the wedge would go.
+pub live extended = if @pointed_at is some(id) and not @board.is_pressed and not @fit.lands {
   var longer = copy @order
-  if longer.add(Placed { id }) { game.crevasse.build(longer).blocks.last() } else { none }
+  if longer.add(Placed { id }) { game.crevasse.build(longer) } else { none }
 } else {
   none
 }
+
+pub live next_block = @extended?.blocks.last()

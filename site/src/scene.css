@@ -1,4 +1,6 @@
-.scene { position: absolute; inset: 0; width: 100%; height: 100%; overflow: visible; user-select: none }
+/* The picture may start behind the heading, by up to a fifth of its height, which has no blocks. */
+.scene { --rise: min(var(--heading-overlap, 0px), 25%) }
+.scene { position: absolute; inset: auto 0 0; width: 100%; height: calc(100% + var(--rise)); overflow: visible; user-select: none }
 .scene text { text-anchor: middle; dominant-baseline: central; font-weight: 700 }
 
 .world { transition: transform var(--settle) }

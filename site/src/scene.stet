@@ -17,8 +17,13 @@ import ./wreck
 
 live frame = spot.frame_around(game.crevasse.build(game.guide))
 
-// This goes by the player's own arch, so that the view holds still during a drag.
-live in_view = @frame.pulled_back_for(game.crevasse.build(game.order))
+// The view has room for all that's drawn, but holds still under a block that's being dragged.
+live in_view = @frame.pulled_back_for(
+  if plan.grip is none { plan.extended else plan.built } else { game.crevasse.build(game.order) }
+)
+
+live zoom = @frame.size.y / @in_view.size.y
+live shift = @frame.corner - @in_view.corner * @zoom
 
 // Once the arch has landed, the far ledge is cut or packed to meet it.
 live far_face = if plan.fit.lands {
@@ -75,11 +80,7 @@ pub view Scene() {
     role="img"
     aria-label="The crevasse, and an arch of {plan.built.blocks.size.with_noun("block", "blocks")}"
   >
-    <g
-      class="world"
-      style.transform-origin="{@frame.foot().x}px {@frame.foot().y}px"
-      style.transform="scale({@frame.size.y / @in_view.size.y})"
-    >
+    <g class="world" style.transform="translate({@shift.x}px, {@shift.y}px) scale({@zoom})">
       <World/>
     </g>
   </svg>

@@ -48,6 +48,18 @@ test "the view pulls back for a tall arch, and its blocks can still be dragged" 
   expect drawn_word(tab) == "HgCDFEAb"
 }
 
+test "the blocks of an arch that dives can be dragged, and the view holds still meanwhile" {
+  tab = open_tab("/")
+  travel(tab, 8)
+  lay(tab, "IGFDEBHCA")
+  wait(1s)
+  ring = tab.bounding_box(css(".ring"))
+  carry(tab, "A", "I")
+  expect tab.bounding_box(css(".ring")) == ring
+  tab.pointer_up()
+  expect drawn_word(tab) == "AIGFDEBHC"
+}
+
 // The chords of C, D and A slope at 45°, 30° and 7.5°, and are 90, 90 and 110 cm long.
 test "the blocks, the arch's end and the ring are drawn where they really are" {
   tab = open_tab("/")

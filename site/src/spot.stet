@@ -41,6 +41,11 @@ pub fn outline(wedge: Wedge, thickness: Int) -> List<Spot> {
 }
 
 const headroom = 135.0
+const clearance = 40.0
+
+// The heading and the tools may lie over this much of the picture's top, and scene.css allows no
+// more.
+const heading_share = 0.2
 
 // The part of the world that has to be in the picture.
 pub data Frame { corner: Spot, size: Spot }
@@ -51,14 +56,21 @@ pub fn Frame.spot_at(self, offset: Spot, box: Spot) -> Spot {
   @corner + @size / 2.0 + (offset - box / 2.0) / scale
 }
 
-// The middle of the frame's bottom edge, which stays where it is when the view pulls back.
-pub fn Frame.foot(self) -> Spot { @corner + Spot { x: @size.x / 2.0, y: @size.y } }
-
-// A larger frame of the same shape, if that's needed to show a climber on top of this arch.
+// A larger frame of the same shape, if that's needed to show every block of this arch, with a
+// climber on top.
 pub fn Frame.pulled_back_for(self, built: Arch) -> Frame {
-  head = (built.joints.map(joint => of(joint.top).y).min() else 0.0) - headroom
-  scale = ((@foot().y - head) / @size.y).clamp(1.0, 2.0)
-  Frame { corner: @foot().toward(@corner, scale), size: @size * scale }
+  var left = @corner.x, right = @corner.x + @size.x, bottom = @corner.y + @size.y, crown = 0.0
+  for joint in built.joints {
+    for end in [of(joint.top), of(joint.under)] {
+      (left, right) = (min(left, end.x - clearance), max(right, end.x + clearance))
+      (crown, bottom) = (min(crown, end.y), max(bottom, end.y + clearance))
+    }
+  }
+
+  under_heading = bottom - crown + clearance / 2.0
+  height = max(bottom - min(@corner.y, crown - headroom), under_heading / (1.0 - heading_share))
+  size = @size * max(height / @size.y, (right - left) / @size.x)
+  Frame { corner: Spot { x: (left + right - size.x) / 2.0, y: bottom - size.y }, size }
 }
 
 // Leaves room for the climbers on each ledge and on the crown, and for some of the crevasse.
