@@ -71,3 +71,24 @@ button:not(.primary, .plain, .ghost, .sortable-handle):hover { background: var(-
 dialog header { display: flex; align-items: center; justify-content: space-between }
 dialog header h2 { margin: 0; font: 600 1.6rem var(--font-heading) }
 .toasts { --toasts-inset: 4rem 1rem auto auto }
+
+/* On a phone on its side nothing scrolls: the panel is beside the picture, and the cards are below. */
+@media (max-height: 540px) and (orientation: landscape) {
+  .game { --heading-overlap: 0px; grid-template: "head head" auto "stage panel" minmax(0, 1fr) "bench bench" auto / minmax(0, 1fr) clamp(14rem, 32vw, 19rem); height: 100dvh }
+  .game > header { grid-area: head; flex-wrap: nowrap; gap: 0.5rem; padding: 0.3rem 0.6rem }
+  .game > header hgroup { display: flex; flex-wrap: wrap; gap: 0 0.6rem; align-items: baseline; line-height: 1.25 }
+  .game > header h1 { position: absolute; clip-path: inset(50%) }
+  .game > header h2 { font-size: 1.05rem }
+  .game > header p, .game > header .loads { font-size: 0.7rem; line-height: inherit }
+  .game > header .tools button { height: 2.1rem; min-height: 0 }
+  .stage { grid-area: stage }
+  .dock { display: contents }
+  .bench, .panel { z-index: 1; padding: 0.4rem 0.6rem; background: var(--night) }
+  .bench { grid-area: bench }
+  .panel { grid-area: panel; border-top-left-radius: var(--radius) }
+  .toasts { --toasts-inset: 0.3rem auto auto 0.6rem }
+}
+
+@media (max-height: 540px) and (orientation: landscape) and (max-width: 639px) {
+  .game > header p:not(.loads) { display: none }
+}

@@ -29,3 +29,17 @@ section :global(.sortable-handle) { left: 0; padding: 0.2rem 0.45rem; opacity: 0
   .size { font-size: 0.62rem }
   .size b { font-size: 0.76rem }
 }
+
+/* On a phone on its side, each row has room for nine cards, and its name is at its left. */
+@media (max-height: 540px) and (orientation: landscape) {
+  .bench { gap: 0.25rem }
+  section { display: grid; grid-template-columns: auto minmax(0, 1fr); gap: 0.2rem }
+  h3 { justify-content: center; margin: 0; font-size: 0.65rem; writing-mode: vertical-rl; rotate: 180deg; align-items: center }
+  h3 small { display: none }
+  section :global(.sortable) { flex-wrap: nowrap; gap: 0.2rem; min-height: 3.4rem }
+  section :global(.sortable-row) { width: calc((100% - 1.6rem) / 9); min-width: 0; max-width: 5.8rem; height: 3.4rem }
+  .wedge-card { gap: 0; padding-bottom: 0.1rem }
+  .wedge-card svg { max-height: 1.3rem }
+  .size { font-size: 0.6rem; line-height: 1.2 }
+  .size b { font-size: 0.7rem }
+}

@@ -25,3 +25,15 @@
   .checks > div { padding-block: 0.3rem }
   .advice { font-size: 0.85rem }
 }
+
+/* On a phone on its side, the advice gives way, so that the checks and the button don't. */
+@media (max-height: 540px) and (orientation: landscape) {
+  .panel { gap: 0.25rem; min-height: 0 }
+  .checks { gap: 0.3rem }
+  .checks > div { padding: 0.2rem 0.5rem }
+  .checks dd { display: grid; gap: 0 }
+  .checks b, .verdict { font-size: 1.05rem }
+  .checks small { font-size: 0.7rem; line-height: 1.2 }
+  .advice { min-height: 0; overflow-y: auto; font-size: 0.75rem; line-height: 1.25 }
+  .buttons button { height: 2.25rem; min-height: 0; padding-inline: 0.5rem; font-size: 0.9rem }
+}

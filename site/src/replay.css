@@ -12,3 +12,7 @@ input:disabled { cursor: default }
 .replay:has(:focus-visible) svg { outline: 2px solid var(--ring); outline-offset: 2px }
 
 p { display: flex; justify-content: space-between; margin: 0.1rem 0 0; font-size: 0.78rem; color: var(--faint); font-variant-numeric: tabular-nums }
+
+@media (max-height: 360px) {
+  svg, input { height: 1.4rem }
+}

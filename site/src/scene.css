@@ -21,6 +21,6 @@
 .falling .block { transition: none; pointer-events: none }
 .falling .block text { fill: #3d6396; stroke: none; transform: none !important }
 
-@media (max-width: 599px) {
+@media (max-width: 599px), (max-height: 540px) {
   .landed .block text { font-size: 20px }
 }

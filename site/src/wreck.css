@@ -17,6 +17,6 @@ text { fill: var(--ink); stroke: rgb(11 21 48 / 0.55); stroke-width: 3; paint-or
 
 @keyframes emerge { from, 30% { opacity: 0 } }
 
-@media (max-width: 599px) {
+@media (max-width: 599px), (max-height: 540px) {
   text { font-size: 20px }
 }
