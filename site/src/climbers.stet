@@ -6,8 +6,9 @@ import ./walk { Figure }
 const hip = Spot { y: -48.0 }
 
 // The last climber's rope runs back over `trail` to a picket, which is at the trail's first spot.
-pub view Climbers(figures: [Figure], party: Party, trail: [Spot], is_cheering: Bool) {
-  <path class="rope" d={rope(figures, trail)}/>
+// `snow` has the corners along the top of the arch.
+pub view Climbers(figures: [Figure], party: Party, trail: [Spot], snow: [Spot], is_cheering: Bool) {
+  <path class="rope" d={rope(figures, trail, snow)}/>
   <path class="picket" d="M {trail[0].pair()} l -5 -20"/>
   for i, figure in figures key i {
     <g class="climber climber-{i}" transform="translate({figure.feet.pair()})">
@@ -18,16 +19,37 @@ pub view Climbers(figures: [Figure], party: Party, trail: [Spot], is_cheering: B
   }
 }
 
-fn rope(figures: [Figure], trail: [Spot]) -> Text {
+fn rope(figures: [Figure], trail: [Spot], snow: [Spot]) -> Text {
+  // A sag can dip into a block between its corners, so it's tried against spots all along the top.
+  var surface: List<Spot> = snow
+  for i in 1..snow.size {
+    for fifth in 1..5 { surface.push(snow[i - 1].toward(snow[i], F64(fifth) / 5.0)) }
+  }
+
   var path = "M {spot.points(trail)}", from = trail[trail.size - 1]
   for figure in reverse figures {
     to = figure.feet + hip
-    sag = if figure.is_hanging { 0.0 } else { 24.0 }
-    path.add(" Q {(from.toward(to, 0.5) + Spot { y: sag }).pair()} {to.pair()}")
+    path.add(span(from, to, if figure.is_hanging { 0.0 } else { 24.0 }, surface))
     from = to
   }
 
   path
+}
+
+// A length of rope that sags, or else is pulled over any snow that's in its way.
+fn span(from: Spot, to: Spot, sag: F64, snow: [Spot]) -> Text {
+  var highest: Spot? = none, most_above = 0.0
+  for corner in snow.filter(it => from.x < it.x < to.x) {
+    share = (corner.x - from.x) / (to.x - from.x)
+    above = from.toward(to, share).y + 2.0 * sag * share * (1.0 - share) - corner.y
+    if above > most_above { (highest, most_above) = (corner, above) }
+  }
+
+  if highest is some(corner) {
+    return span(from, corner, 0.0, snow) + span(corner, to, 0.0, snow)
+  }
+
+  " Q {(from.toward(to, 0.5) + Spot { y: sag }).pair()} {to.pair()}"
 }
 
 // A climber faces right, with their feet at the origin.

@@ -100,6 +100,20 @@ fn Fold.motion_of(self, block: Int) -> Motion {
   @runs[@hinges.count(hinge => hinge.joint <= block)]
 }
 
+// The top of each of the first `count` joints as the arch folds. One that has opened there has two.
+pub fn Fold.tops(self, built: Arch, count: Int) -> List<Spot> {
+  var tops = List<Spot>()
+  for i, joint in built.joints[..count] {
+    top = spot.of(joint.top)
+    tops.push(@motion_of(i - 1).apply(top))
+    if @hinges.any(hinge => hinge.joint == i and hinge.side == :under) {
+      tops.push(@motion_of(i).apply(top))
+    }
+  }
+
+  tops
+}
+
 // Where each block is, this many seconds after the line left the snow.
 pub fn stances(built: Arch, hinges: [Corner], seconds: F64) -> List<Stance> {
   fold = Fold(hinges, seconds)

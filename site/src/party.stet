@@ -1,7 +1,7 @@
 // Puts the climbers in the picture, wherever the attempt has got to.
 import ./attempt
 import ./climbers { Climbers }
-import ./fall
+import ./fall { Fold }
 import ./game
 import ./plan
 import ./spot { Spot }
@@ -20,20 +20,33 @@ live figures = if attempt.collapse is some(collapse) {
   @standing
 }
 
+live fold = attempt.collapse.map(it => Fold(it.hinges, attempt.fall_seconds))
+live has_let_go = attempt.collapse is not none and attempt.fall_seconds > fall.folding_seconds
+
+// Where the tops of the first `count` joints are by now.
+fn tops(count: Int) -> List<Spot> {
+  if @fold is some(fold) { fold.tops(plan.built, count) } else { @ground[..count] }
+}
+
+live snow = if attempt.crossing is none or @has_let_go { [] } else { tops(@ground.size) }
+
 // The rope lies on the snow that the last climber has passed, for as long as that snow is there.
-live trail = if attempt.crossing is none or @figures[2].feet.x < @ground[0].x {
+live trail = if attempt.crossing is none or @standing[2].feet.x < @ground[0].x {
   []
-} else if attempt.collapse is not none and attempt.fall_seconds > fall.folding_seconds {
+} else if @has_let_go {
   [@ground[0]]
 } else {
-  @ground.filter(top => top.x < @figures[2].feet.x - 30.0)
+  tops(@ground.count(top => top.x < @standing[2].feet.x - 30.0))
 }
+
+fn lying_on(top: Spot) -> Spot { top - Spot { y: 1.5 } }
 
 pub view Party() {
   <Climbers
     figures={@figures}
     party={game.crevasse.party}
-    trail={([@ground[0] - Spot { x: picket_distance }] + @trail).map(it => it - Spot { y: 1.5 })}
+    trail={([@ground[0] - Spot { x: picket_distance }] + @trail).map(lying_on)}
+    snow={@snow.map(lying_on)}
     is_cheering={attempt.is_at_end and attempt.collapse is none}
   />
 }
