@@ -102,6 +102,7 @@ view World() {
 
   // The line belongs to the arch as it stood, so it's left out while the arch folds.
   if attempt.collapse is none or attempt.fall_seconds < 0.6 or @has_let_go { <ThrustLine/> }
+  if @has_let_go { <wreck.Letters built={plan.built}/> }
   if attempt.collapse is some(collapse) {
     <wreck.Hinges built={plan.built} hinges={collapse.hinges} seconds={attempt.fall_seconds}/>
   }

@@ -1,7 +1,7 @@
 .wreck { pointer-events: none }
-.outline { pointer-events: none; animation: emerge 1s ease-in }
+.outline, .letters { pointer-events: none; animation: emerge 1s ease-in }
 .outline polygon { fill: rgb(11 21 48 / 0.4); stroke: #e3edff; stroke-width: 1.2; stroke-dasharray: 4 3 }
-text { fill: var(--ink); stroke: rgb(11 21 48 / 0.55); stroke-width: 3; paint-order: stroke; font-size: 13px; font-weight: 700; text-anchor: middle; dominant-baseline: central }
+text { fill: var(--ink); stroke: var(--night); stroke-width: 0.7em; stroke-linejoin: round; paint-order: stroke; font-size: 13px; font-weight: 700; text-anchor: middle; dominant-baseline: central }
 .hinge polygon { fill: var(--blame); stroke: var(--blame); stroke-width: 2.5; stroke-linejoin: round }
 .pin { fill: var(--blame); stroke: #fff; stroke-width: 2.2 }
 .pulse { fill: var(--blame); opacity: 0.3 }

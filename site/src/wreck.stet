@@ -24,11 +24,19 @@ pub view Hinges(built: Arch, hinges: [Corner], seconds: F64) {
 
 pub view Outline(built: Arch) {
   <g class="outline">
-    for i, block in built.blocks {
+    for i, _ in built.blocks {
       (left, right) = (built.joints[i], built.joints[i + 1])
+      <polygon points={spot.points([left.top, right.top, right.under, left.under].map(spot.of))}/>
+    }
+  </g>
+}
+
+// The outline's letters are drawn apart from it, so that the dashed line can pass behind them.
+pub view Letters(built: Arch) {
+  <g class="letters">
+    for block in built.blocks {
       stance = spot.stance_of(block)
       label = stance.at + Spot { y: F64(built.thickness) / 20.0 + 13.0 }.turned(stance.degrees)
-      <polygon points={spot.points([left.top, right.top, right.under, left.under].map(spot.of))}/>
       <text x={label.x} y={label.y}>{layout.letter(block.id)}</text>
     }
   </g>

@@ -118,6 +118,16 @@ test "as it folds, the blocks between two hinges turn together, and the marks go
   expect number_in(tab, css(".hinge[data-joint='4'] .pin"), "cy") > marked + 5.0
 }
 
+// The line runs right through where D, G and F are, and whatever comes later is painted on top.
+test "the dashed line passes behind the letters of a fallen arch" {
+  tab = open_tab("/")
+  travel(tab, 8)
+  cross(tab, "ADIHebCGF")
+  expect tab.texts(css(".escapes ~ .letters text")).join("") == "ADIHEBCGF"
+  tab.click("Back to the arch")
+  expect tab.count(css(".letters")) == 0
+}
+
 test "an arch that can't carry itself says so, and falls before anyone is on it" {
   tab = open_tab("/")
   travel(tab, 3)
