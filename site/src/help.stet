@@ -23,9 +23,9 @@ pub view Help(children: view(), on.close) {
       </li>
       <li>
         <b>"Send the climbers. "</b>
-        "The orange line is the path by which weight presses through the blocks. It rises under each "
-        "climber and sinks elsewhere. Every {words.distance(crossing.stride)} of their walk, it has to "
-        "pass through every joint."
+        "The orange line is the path by which weight presses through the blocks. It’s drawn straight "
+        "from joint to joint, and shifts up or down each joint as the climbers move. Every "
+        "{words.distance(crossing.stride)} of their walk, it has to pass through every joint."
       </li>
       <li>
         <b>"Read the hinges. "</b>

@@ -1,5 +1,6 @@
 import test_tabs { css, open_tab, role }
-import ./helpers { drawn_word, lay, travel }
+import ./helpers { dot, drawn_word, lay, travel }
+import ./spot
 
 with test_tabs
 
@@ -58,6 +59,17 @@ test "the keys do what the help says, and nothing while it's open" {
   expect drawn_word(tab) == "CDA"
   for key in ["h", "h", "s", "s"] { tab.press(key) }
   expect tab.is_visible("All three across")
+}
+
+test "the help describes the line as it's drawn, with no corners but those at the joints" {
+  tab = open_tab("/")
+  lay(tab, "CDABE")
+  for key in ["s", "s"] { tab.press(key) }
+  tab.type("Replay", "40")
+  expect tab.attribute(css(".thrust .line"), "d")
+    == "M {spot.points(List.filled_by(6, joint => dot(tab, joint)))}"
+  tab.click("How to play")
+  expect tab.has_text(css(".help"), "It’s drawn straight from joint to joint, and shifts")
 }
 
 test "a long press on S sends the climbers, and doesn't skip their crossing and go on" {
