@@ -38,7 +38,7 @@ The brief leaves the rest open, and these were decided here.
 - A first or a better crossing is kept with its arch, flips included. A tie, a worse crossing or a collapse changes neither.
 - A score from an older journal has no arch until a crossing ties or beats it, and then has that crossing's arch and stars. A kept arch that was written by hand is read as a latest arch is, skipping whatever isn't a wedge or names one twice.
 - Best arch is one change like any other: it's saved, it calls the climbers back, and Undo reverses it. It sends nobody, and is disabled when no arch is kept or that arch is already laid.
-- The view pulls back to keep every block on the screen, and clear of the heading and the cards. It holds still while a block is dragged in the picture. On a phone on its side, the arch, both checks and the button to send stay in sight of every card.
+- The view pulls back to keep every block on the screen, and clear of the heading and the cards, until the arch falls. It holds still while a block is dragged in the picture, and makes room at the drop. On a phone on its side, the arch, both checks and the button to send stay in sight of every card.
 - A wedge that's still in hand when you go to another crevasse is left behind.
 - A saved journal may name any crevasse. A number below 1 opens the first, and so does going on from the largest number that there is.
 
@@ -72,7 +72,12 @@ These hold for every pile, order and party, whenever the calculation returns. Th
 
 - A crossing's margin is the least of those at its positions, and a collapse has none. Measuring each of those is only tested.
 - The stars are those that the rule above gives, for a margin and the guide's. That the page passes in the right two is only tested.
-- The journal keeps a first or a better crossing with its margin and its stars, and changes nothing else. A worse crossing never replaces a better one.
+- Recording a crossing keeps a first or a better one with its arch, its margin and its stars. It does the same for a tie with a score that has no arch, and changes nothing else. A worse crossing never replaces a better one, and a kept arch is lost only to a better one. That the page passes in the arch that was crossed, and writes scores in no other way, is only tested.
+- Whenever a crossing that stood is brought to its end, its margin is handed on to be recorded. That a crossing which is watched gets to that end is only tested.
+
+**Saving**
+
+- Every control calls for the journal to be read again before it saves an arch. That it then changes the arch that was read is only tested.
 
 No sum with a crevasse's number overflows in game, scenery, uncharted, panel or route. The number also passes through app, scene, plan and journal, where that's only tested.
 
@@ -92,9 +97,11 @@ site/src/plain.tests works out the same arches in a second way, in floating poin
 - **The verdicts as a whole.** They agree with the model on those arches and on generated ones, down to the position at which each falls. They also agree with trying every four hinges, and with the known least thickness of a half circle.
 - **The snow to spare.** At each position on the map it's less than 3 mm below the model's best, and less than 1 mm above. A generated arch is allowed more below where its line runs almost along a joint, which magnifies the rounding. That never affects whether it stands.
 - **That there's a way across** each charted crevasse, and that a sample of the uncharted ones haven't changed under saved journals.
-- **The fold.** Each of those collapses opens at all four blamed corners and nowhere else, and no blamed joint turns back. After that fold, the tumbling blocks and the swinging rope are just for show.
+- **The fold.** Each of those collapses opens at all four blamed corners and nowhere else, and no blamed joint turns back. The rope stays out of the blocks meanwhile. After that fold, the tumbling blocks and the swinging rope are just for show.
 - **Everything else that's drawn or said.** Tests read back the line, the blocks, the climbers, the chart and the hinges' marks, which are the only dots in a collapse. After every event in a test, the crossing that's shown has to be of the arch that's shown.
-- **Clicking, dragging by mouse and by finger, the keys, Undo and saving.** After every event in a test, the arch that's shown has to be the one that's saved. The tests include random play against a model, two tabs at once, held keys, leaving with a wedge in hand, full storage, and journals that were written by hand. The fingers are Chromium's simulated ones, and not a real phone's.
+- **What's in sight.** Generated arches are inside the view, and a few extreme ones are measured in Chromium on screens of several shapes. That the letters of a fallen arch are easy to read was judged by eye, and a test only checks that they're drawn over the line.
+- **The scores that the page saves.** After every event in a test, a finished crossing has to be in the journal with its own crevasse's stars, unless a better one is. Tests end a crossing in each way that there is, and at crevasses 1 to 9 they send kept arches again and compare the scores.
+- **Clicking, dragging by mouse and by finger, the keys, Undo and saving.** After every event in a test, the arch that's shown has to be the one that's saved. The tests include random play against a model, two tabs at once, each control in a tab that slept, held keys, leaving with a wedge in hand, full storage, and journals that were written by hand. The fingers are Chromium's simulated ones, and not a real phone's.
 
 ## The code
 
@@ -102,7 +109,7 @@ It's all in site/src.
 
 | Part | Files |
 |-|-|
-| The rules | layout (the order of the wedges), arch (their shape), thrust (the search), statics (the checks), balance (one position), crossing (every position), crevasse (landing) and journal (scores) |
+| The rules | layout (the order of the wedges), arch (their shape), thrust (the search), statics (the checks), balance (one position), crossing (every position), crevasse (landing) and journal (scores and best arches) |
 | The puzzles | charted and uncharted |
 | Where things are drawn | spot, walk and fall |
 | The state | game, plan (a drag that's under way) and attempt (a crossing that's being played) |

@@ -111,7 +111,10 @@ pub fn flip(id: Int) { change(it => it.flip(id)) }
 pub fn put(id: Int, position: Int) { change(it => it.put(id, position)) }
 pub fn take_out(id: Int) { change(it => it.take_out(id)) }
 pub fn clear() { change(it => it.clear()) }
-pub fn lay_best() { change(it => if @best is some(kept) { it = copy kept }) }
+
+pub fn lay_best() {
+  change(it => if @best is some(kept) { it = copy kept })
+}
 
 // Returns whether the hint took any wedges out.
 pub fn take_hint() -> Bool {

@@ -84,6 +84,10 @@ test "two tabs that cross at once keep both arches, and the best score at each c
   expect stars(first, "#stop-2") == 3
   first.click(css("#stop-1"))
   expect drawn_word(first) == "CDABE" and drawn_word(second) == "CFDABE"
+
+  // The best arch here is the one that the first tab crossed.
+  second.click("Best arch")
+  expect drawn_word(second) == "FBCADE"
 }
 
 test "play goes on while nothing can be saved, and is saved once there's room" {
