@@ -15,6 +15,7 @@ It's a web page of HTML and SVG, written in Stet, whose pages are experimental. 
 1. **Land the arch.** Click a wedge in the pile to add it. Click a block or its card to flip it, and drag it to move it. The angles have to add up to the far ledge's, and the arch has to end in the ring.
 2. **Send the climbers.** The orange line is the path by which weight presses through the blocks.
 3. **Look back.** Drag along the chart to replay the crossing. After a collapse, the four hinges are marked by red dots, and the line that came nearest to fitting is dashed.
+4. **Ask for a nudge,** if you're stuck. Nudge says how many changes your own arch is from a crossing, or from another star, and marks a wedge. Show me says the change and outlines the arch that it would make, and Do it makes it.
 
 There are eight charted crevasses, and after them as many more as you like, each made from its number. At each, the browser keeps your latest arch, and your best score with the arch that earned it, which Best arch lays again. Tabs that are at the same crevasse share its arch. Undo goes back as far as your arrival at the crevasse, the last reload or another tab's change. `?` lists the keys, of which only Undo and Redo repeat when they're held.
 
@@ -26,6 +27,9 @@ There are eight charted crevasses, and after them as many more as you like, each
 - **An arch that the page kept as best, sent again, earns exactly the score that's kept with it.** Every finished crossing is scored, by its own crevasse's guide.
 - **Only a better crossing replaces a best arch,** whatever is done in this tab or another.
 - **A tab that slept doesn't erase another's arch.** Each control changes the newest saved arch, as it would in a tab that was awake. So Clear, Hint and Best arch still replace that arch, and Undo brings it back.
+- **A nudge's count is the true fewest.** Doing as it says that many times gives an arch that, sent, earns more stars here.
+- **A nudge never speaks of an earlier arch, score or crevasse.**
+- **Until Do it, a nudge changes nothing that's saved.**
 
 The brief leaves the rest open, and these were decided here.
 
@@ -41,6 +45,16 @@ The brief leaves the rest open, and these were decided here.
 - The view pulls back to keep every block on the screen, and clear of the heading and the cards, until the arch falls. It holds still while a block is dragged in the picture, and makes room at the drop. On a phone on its side, the arch, both checks and the button to send stay in sight of every card.
 - A wedge that's still in hand when you go to another crevasse is left behind.
 - A saved journal may name any crevasse. A number below 1 opens the first, and so does going on from the largest number that there is.
+
+### Nudges
+
+- A change is flipping one wedge, moving one to any place, taking one out, or adding one from the pile at any place, unflipped. An arch will do if, sent, it would earn more stars than the route shows here.
+- A nudge aims at the arch that will do and takes the fewest changes. Of several, it takes the one with the most snow to spare, and then the first as a word, with all capitals before small letters.
+- Of the changes that bring that arch one nearer, it picks one for the wedge with the earliest letter. Adding or moving comes before flipping, taking out comes last, and of several places it picks the first from the near ledge.
+- Do it is one change like any other. If the laid arch will do already, the nudge says so and offers nothing more. Nudges cost no stars.
+- A nudge stays on, and starts again from its count whenever the arch or the stars here change, in any tab. In a tab that slept through such a change, its button does only that.
+- It ends when you close it, press Escape, send the climbers, leave the crevasse or reload, or when there are three stars here.
+- Nudge is disabled with three stars here, and while the climbers are walking or falling. Once a crossing is over, it calls them back.
 
 ## Limits
 
