@@ -1,0 +1,75 @@
+// The changes that a player can make to an arch, and the fewest that turn one arch into another.
+import ./layout { Layout, Placed }
+
+// `put` moves a wedge to this position, or adds it there if it's in the pile.
+pub type Deed = put(Int) | flip | take_out
+
+pub data Change { id: Int, deed: Deed }
+
+pub fn Change.made_to(self, order: Layout) -> Layout {
+  var changed = order
+  match @deed {
+    :put(position) => changed.put(@id, position)
+    :flip => changed.flip(@id)
+    :take_out => changed.take_out(@id)
+  }
+
+  changed
+}
+
+// Each wedge is dealt with by itself, except that those which are already in order needn't move.
+pub fn fewest(from: Layout, to: Layout) -> Int {
+  var count = 0
+  for id in 0..from.pile_size {
+    count += changes_for(way_up(from.chain, id), way_up(to.chain, id))
+  }
+
+  count - most_in_order(from.chain, to.chain)
+}
+
+type WayUp = spare | upright | flipped
+
+fn way_up(chain: [Placed], id: Int) -> WayUp {
+  placed = chain.first_where(it => it.id == id) else return :spare
+  if placed.is_flipped { :flipped } else { :upright }
+}
+
+// What one wedge takes, if it has to be put in its place. It comes out of the pile upright.
+table changes_for(from: WayUp, to: WayUp) -> Int {
+  :spare             | :spare   => 0
+  _                  | :spare   => 1
+  :spare or :upright | :upright => 1
+  :flipped           | :flipped => 1
+  _                  | _        => 2
+}
+
+// The most wedges that come in the same order in both, whichever way up they are.
+fn most_in_order(from: [Placed], to: [Placed]) -> Int {
+  // This has the answer for each start of `to`, and as much of `from` as has been gone through.
+  var most = List.filled(to.size + 1, 0)
+  for laid in from {
+    var before = 0
+    for i, wanted in to {
+      next = if laid.id == wanted.id { before + 1 } else { max(most[i], most[i + 1]) }
+      before = most[i + 1]
+      most[i + 1] = next
+    }
+  }
+
+  most[to.size]
+}
+
+// The first change that brings `to` one nearer: by letter, then as Deed lists them, then by place.
+pub fn first(from: Layout, to: Layout) -> Change? {
+  count = fewest(from, to)
+  if count == 0 { return none }
+  deeds = List.filled_by(from.chain.size + 1, position => Deed.put(position)) + [:flip, :take_out]
+  for id in 0..from.pile_size {
+    for deed in deeds {
+      change = Change { id, deed }
+      if fewest(change.made_to(from), to) == count - 1 { return change }
+    }
+  }
+
+  panic("no change brings it nearer")
+}
