@@ -98,6 +98,11 @@ fn Pose.past(self, block: Block) -> Pose {
   }
 }
 
+// The other face of a wedge that's set against this one.
+pub fn Pose.after(self, placed: Placed, wedge: Wedge, thickness: Int) -> Pose {
+  @past(lay(placed, wedge, self, thickness))
+}
+
 pub fn whole(number: F64) -> Int { number.round().to_int() else panic("a length isn't finite") }
 
 // The face that lies across this pose.
