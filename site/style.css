@@ -12,6 +12,7 @@
   --mint: #5fe0b0;
   --thrust: #ff5f1f;
   --blame: #ff3b5c;
+  --nudge: #d9b3ff;
   --settle: 260ms ease-out;
   --radius: 10px;
   --font-heading: "Iowan Old Style", "Palatino Linotype", Palatino, Georgia, serif;

@@ -18,6 +18,9 @@ pub var is_over = false
 // Any change to the arch ends the attempt.
 live tried = if @latest_version == game.version { @latest } else { none }
 
+// The climbers are walking or falling.
+pub live is_under_way = @tried is not none and not @is_over
+
 // A wedge that's being dragged makes another arch, which the attempt says nothing about.
 pub live crossing = if plan.is_moving { none } else { @tried }
 pub live margins = @tried?.margins() else []
@@ -81,7 +84,7 @@ fn last_drawn_step(it: Crossing) -> F64 {
 }
 
 task play {
-  run while @tried is not none and not @is_over
+  run while @is_under_way
 
   var last_frame = await Window.next_frame()
   loop {

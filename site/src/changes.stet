@@ -6,7 +6,7 @@ pub type Deed = put(Int) | flip | take_out
 
 pub data Change { id: Int, deed: Deed }
 
-pub fn Change.made_to(self, order: Layout) -> Layout {
+pub fn Change.made_to(self, take order: Layout) -> Layout {
   var changed = order
   match @deed {
     :put(position) => changed.put(@id, position)
@@ -25,6 +25,11 @@ pub fn fewest(from: Layout, to: Layout) -> Int {
   }
 
   count - most_in_order(from.chain, to.chain)
+}
+
+// Whether one of the shortest ways between two arches goes through this one.
+pub fn is_on_the_way(from: Layout, through: Layout, to: Layout) -> Bool {
+  fewest(from, through) + fewest(through, to) == fewest(from, to)
 }
 
 type WayUp = spare | upright | flipped

@@ -61,3 +61,15 @@ test "with nine wedges, no change saves more than one, and the first that saves 
   expect words.first() == neighbors(from, 9).first_where(word => count(word, to) < total)
   expect words.size == total and (words.last() else from) == to
 }
+
+fn is_between(from: Str, through: Str, to: Str) -> Bool {
+  is_on_the_way(Layout.from_word(from, 9), Layout.from_word(through, 9), Layout.from_word(to, 9))
+}
+
+test is_between {
+  "AB", "AB", "ABCD"   => true
+  "AB", "ABD", "ABCD"  => true
+  "AB", "ABCD", "ABCD" => true
+  "AB", "A", "ABCD"    => false
+  "AB", "BACD", "ABCD" => false
+}

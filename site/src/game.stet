@@ -5,6 +5,7 @@ must only panic explicitly
 
 import storage
 import extra/undo
+import ./changes { Change }
 import ./charted
 import ./crevasse { Crevasse }
 import ./journal { Journal }
@@ -27,6 +28,9 @@ pub var version = 0
 
 pub live scores = @saved.value.scores
 pub live uncharted_stops = @saved.value.stops_after(charted.crevasses.size)
+
+// The stars that the route shows here.
+pub live stars_here: Int = @scores.get(@number)?.stars else 0
 
 // The arch that earned the best score here, if it was kept.
 pub live best = @scores.get(@number)?.arch.map(word => @crevasse.layout_of(word))
@@ -57,7 +61,7 @@ fn follow_saved_arch() {
 }
 
 // A tab that was asleep may not have heard of another's saves.
-fn catch_up() {
+pub fn catch_up() {
   @saved.read_again()
   follow_saved_arch()
 }
@@ -111,6 +115,7 @@ pub fn flip(id: Int) { change(it => it.flip(id)) }
 pub fn put(id: Int, position: Int) { change(it => it.put(id, position)) }
 pub fn take_out(id: Int) { change(it => it.take_out(id)) }
 pub fn clear() { change(it => it.clear()) }
+pub fn make(advised: Change) { change(it => it = advised.made_to(it)) }
 
 pub fn lay_best() {
   change(it => if @best is some(kept) { it = copy kept })

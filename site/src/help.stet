@@ -32,6 +32,13 @@ pub view Help(children: view(), on.close) {
         "If no line fits, the arch folds at four corners. It was too flat where a hinge is on top, "
         "and too sharp where one is underneath. The more snow there is to spare, the more stars you get."
       </li>
+      <li>
+        <b>"Ask for a nudge. "</b>
+        "Nudge says how many changes your own arch is from a crossing, or from another star, and marks "
+        "a wedge. A change is flipping, moving, adding or taking out one wedge. Show me says the change "
+        "and outlines it, and Do it makes it. The count follows whatever you do, until you close it or "
+        "press Escape. It costs no stars."
+      </li>
     </ol>
     <h3>"Keys"</h3>
     children()

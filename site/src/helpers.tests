@@ -1,5 +1,5 @@
 import json
-import test_tabs { BrowserTab, css, open_blank_tab }
+import test_tabs { BrowserTab, css, open_blank_tab, wait }
 import ./journal { Journal }
 import ./spot { Spot }
 
@@ -89,3 +89,29 @@ pub fn transform(tab: BrowserTab, target: Str) -> List<F64> {
 }
 
 pub fn block(letter: Str) -> Text { css(".world > .block", text: letter) }
+
+pub fn open_at(number: Int, word: Str) -> BrowserTab {
+  open_journal(json.encode(Journal { at: number, arches: Map.of([number], at => (at, Text(word))) }))
+}
+
+// What the nudge says just now, which is nothing if it's off.
+pub fn nudge_says(tab: BrowserTab) -> Text { tab.texts(css(".nudge .said")).join("") }
+
+// The same, once it has had time to look.
+pub fn nudge_answer(tab: BrowserTab) -> Text {
+  wait(50ms)
+  nudge_says(tab)
+}
+
+pub fn ask_for_nudge(tab: BrowserTab) -> Text {
+  tab.click("Nudge")
+  nudge_answer(tab)
+}
+
+// Returns the change that it said, and the arch that Do it then laid.
+pub fn follow_nudge(tab: BrowserTab) -> (Text, Text) {
+  tab.click("Show me")
+  said = nudge_says(tab)
+  tab.click("Do it")
+  (said, drawn_word(tab))
+}

@@ -7,6 +7,8 @@ import ./crevasse
 import ./forces
 import ./game
 import ./journal
+import ./nudge
+import ./nudging { NudgeButton, NudgeNote }
 import ./plan
 import ./replay { Replay }
 import ./route { StarRow }
@@ -21,6 +23,7 @@ pub view Panel() {
       <Checks/>
     }
     <p class="advice" role="status">{@advice}</p>
+    <NudgeNote/>
     <Buttons/>
   </aside>
 }
@@ -59,7 +62,10 @@ live next: Next = match attempt.crossing {
 pub fn do_next() {
   if not @is_ready { return }
   match @next {
-    :send => attempt.start()
+    :send => {
+      nudge.close()
+      attempt.start()
+    }
     :skip => attempt.finish()
     :rebuild => attempt.cancel()
     :go_on => game.go_on()
@@ -68,6 +74,7 @@ pub fn do_next() {
 
 view Buttons() {
   <div class="buttons">
+    <NudgeButton/>
     if @next == :go_on { <button on.click={attempt.cancel()}>"Improve it"</button> }
 
     // This is one button throughout, so that it keeps the focus. The second click of a double click

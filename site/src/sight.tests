@@ -78,7 +78,7 @@ test "on a phone on its side, the arch, the checks and the button are in sight o
     wait(1s)
     expect_in_the_clear(tab, screen, drawn_word(tab).size)
     controls = tab.bounding_boxes(css(".checks > div, .buttons button, .sortable-row"))
-    expect controls.size == 2 + 1 + 9
+    expect controls.size == 2 + 2 + 9
     for box in controls {
       expect screen.shows(box) and controls.count(it => it.overlaps(box)) == 1
     }

@@ -4,16 +4,18 @@ import widgets/shortcuts { Command }
 import widgets/toasts
 import ./game
 import ./help { Help }
+import ./nudge
 import ./panel
 import ./route { Route }
 
-type Tool = undo | redo | clear | best | hint | send | route | help
+type Tool = undo | redo | clear | best | hint | nudge | send | route | help
 
 const commands: List<Command<Tool>> = [
   Command { id: :send, label: "Send the climbers, or go on", keys: "s" },
   Command { id: :undo, label: "Undo", keys: "mod+z" },
   Command { id: :redo, label: "Redo", keys: "mod+shift+z" },
   Command { id: :hint, label: "Hint", keys: "h" },
+  Command { id: :nudge, label: "Nudge, or take its next step", keys: "n" },
   Command { id: :route, label: "Route", keys: "r" },
   Command { id: :help, label: "How to play", keys: "?" },
 ]
@@ -22,6 +24,7 @@ var listener = shortcuts.Listener()
 var open: Tool? = none
 
 pub fn press(key: KeyEvent) {
+  if key.key == "Escape" { nudge.close() }
   tool = @listener.press(key, commands) else return
 
   // A key that's held would rush through a crossing, or give away every hint.
@@ -35,6 +38,7 @@ fn use(tool: Tool) {
     :clear => game.clear()
     :best => game.lay_best()
     :hint => give_hint()
+    :nudge => nudge.press()
     :send => panel.do_next()
     :route | :help => @open = tool
   }

@@ -1,9 +1,10 @@
 // What the page says about an arch.
 import ./arch { Arch }
+import ./changes { Change }
 import ./crevasse { Crevasse, Fit }
 import ./crossing { Crossing }
 import ./journal
-import ./layout
+import ./layout { Layout }
 
 pub fn degrees(angle: Int) -> Text {
   if angle < 0 { "−{-angle}°" } else { "{angle}°" }
@@ -65,6 +66,27 @@ pub fn outcome(crossing: Crossing, par: Int) -> Text {
   joints = (crossing.collapse?.hinges else []).map(hinge => joint_name(crossing.arch, hinge.joint))
   cause = if crossing.final_step() == 0 { "Its own weight" } else { "Their weight" }
   "{cause} opened it at {listed(Set.of(joints).keys())}."
+}
+
+pub fn changes_left(count: Int, stars: Int) -> Text {
+  aim = if stars == 0 { "a crossing" } else { "another star" }
+  "{count.with_noun("change", "changes")} from {aim}"
+}
+
+// A change that's still to be made to this arch.
+pub fn change(it: Change, order: Layout) -> Text {
+  letter = layout.letter(it.id)
+  position = match it.deed {
+    :flip => return "Flip {letter}"
+    :take_out => return "Take out {letter}"
+    :put(at) => at
+  }
+
+  others = order.chain.filter(placed => placed.id != it.id).map(placed => layout.letter(placed.id))
+  (verb, toward) = if order.position_of(it.id) is none { ("Add", "at") } else { ("Move", "to") }
+  if position == 0 { return "{verb} {letter} {toward} the start" }
+  if position == others.size { return "{verb} {letter} {toward} the end" }
+  "{verb} {letter} between {others[position - 1]} and {others[position]}"
 }
 
 fn joint_name(built: Arch, joint: Int) -> Text {

@@ -12,3 +12,19 @@ expect advice_with_seat(4350.0, 300.0, -60) == "It reaches, but it needs 5° mor
 expect advice_with_seat(3500.0, 300.0, -55) == "It runs past the ring."
 expect advice_with_seat(4350.0, -900.0, -45) == "It ends above the ring."
 expect advice_with_seat(4350.0, 1200.0, -45) == "It ends below the ring."
+
+fn advised(word: Str, id: Int, deed: changes.Deed) -> Text {
+  change(Change { id, deed }, Layout.from_word(word, 6))
+}
+
+test advised {
+  "FEADCB", 1, :put(2) => "Move B between E and A"
+  "BfEA", 1, :put(1)   => "Move B between F and E"
+  "BEA", 1, :put(2)    => "Move B to the end"
+  "EAb", 1, :put(0)    => "Move B to the start"
+  "", 0, :put(0)       => "Add A at the start"
+  "FB", 0, :put(1)     => "Add A between F and B"
+  "FB", 0, :put(2)     => "Add A at the end"
+  "Fb", 1, :flip       => "Flip B"
+  "FB", 5, :take_out   => "Take out F"
+}

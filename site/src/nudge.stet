@@ -1,0 +1,115 @@
+// A nudge toward the nearest arch that would earn another star, given a step at a time.
+import worker
+import ./attempt
+import ./changes { Change }
+import ./game
+import ./journal { Stars }
+import ./layout { Layout }
+import ./plan
+import ./scout
+
+// The crevasse at which the player asked for it.
+var asked_at: Int? = none
+
+// There's none to earn after the third.
+live next_star = Stars.of(game.stars_here + 1)
+
+pub live is_allowed = @next_star is not none and not attempt.is_under_way
+pub live is_on = @asked_at == game.number and @next_star is not none
+
+// It mustn't come back when the player does, or when the stars are erased.
+task end_for_good {
+  run while @asked_at is not none and not @is_on
+
+  close()
+}
+
+pub fn close() { @asked_at = none }
+
+// What the last search found, and what it was asked.
+data Finding { number: Int, star: Stars, from: Layout, goal: Layout }
+
+var latest: Finding? = none
+
+// A goal stays the nearest all the way to it, so following the advice takes no new search.
+live goal: Layout? = if @is_on
+  and @latest is some(it)
+  and it.number == game.number
+  and it.star == @next_star
+  and changes.is_on_the_way(it.from, game.order, it.goal) {
+  it.goal
+} else {
+  none
+}
+
+// The nudge starts again whenever this changes.
+live occasion = (game.version, game.stars_here)
+
+// The occasion on which the player asked to be shown the change.
+var shown_on: (Int, Int)? = none
+
+task look {
+  run while @is_on
+  restart on @occasion
+
+  @shown_on = none
+  if @goal is not none { return }
+  star = @next_star else return
+  (number, place, from) = (game.number, game.crevasse, game.order)
+  least = journal.margin_for(star, game.par)
+
+  // If the worker can't be loaded, the page holds still for the search, which is about a second.
+  found = await worker.run(() => scout.nearest(place, from, least)) else scout.nearest(place, from, least)
+  @latest = Finding { number, star, from, goal: found?.order else panic("the guide's arch will do") }
+}
+
+// In `wedge_in_hand`, the picture has an arch that isn't laid yet, which the nudge doesn't speak of.
+pub type Step =
+  | off
+  | looking
+  | wedge_in_hand
+  | will_do
+  | counted(count: Int, change: Change)
+  | shown(change: Change)
+
+pub live step: Step = if not @is_on {
+  :off
+} else if plan.is_moving {
+  :wedge_in_hand
+} else if @goal is some(goal) {
+  match changes.first(game.order, goal) {
+    none => :will_do
+    some(change) if @shown_on == @occasion => :shown(change)
+    some(change) => :counted(changes.fewest(game.order, goal), change)
+  }
+} else {
+  :looking
+}
+
+// The climbers are never out while there's a nudge.
+tested claim if @is_on { attempt.crossing is none and not attempt.is_under_way }
+
+// Whatever it says is about this crevasse, these stars and the arch that's in the picture.
+tested claim if @step is :will_do | :counted(_, _) | :shown(_) {
+  plan.order == game.order
+    and @goal is some(goal)
+    and game.crevasse.cross(goal)?.margin() is some(margin)
+    and journal.score(margin, game.par).stars > game.stars_here
+}
+
+// Goes on to the next step.
+pub fn press() {
+  // A tab that slept finds out here that what it was saying is out of date.
+  seen = @occasion
+  game.catch_up()
+  if not @is_allowed { return }
+  match @step {
+    :off => {
+      attempt.cancel()
+      @asked_at = game.number
+    }
+    :counted(_, _) if @occasion == seen => @shown_on = seen
+    :shown(change) => game.make(change)
+    else => {}
+  }
+}
