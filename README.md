@@ -53,7 +53,8 @@ The brief leaves the rest open, and these were decided here.
 - Of the changes that bring that arch one nearer, it picks one for the wedge with the earliest letter. Adding or moving comes before flipping, taking out comes last, and of several places it picks the first from the near ledge.
 - Do it is one change like any other. If the laid arch will do already, the nudge says so and offers nothing more. Nudges cost no stars.
 - A nudge stays on, and starts again from its count whenever the arch or the stars here change, in any tab. In a tab that slept through such a change, its button does only that.
-- It ends when you close it, press Escape, send the climbers, leave the crevasse or reload, or when there are three stars here.
+- It ends when you close it, press Escape, send the climbers, leave the crevasse or reload, or when there are three stars here. An Escape that closes a dialog or a tooltip, or puts back a wedge that's in hand, does only that.
+- While a wedge in hand makes another arch in the picture, a nudge waits for the drop.
 - Nudge is disabled with three stars here, and while the climbers are walking or falling. Once a crossing is over, it calls them back.
 
 ## Limits

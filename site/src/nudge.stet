@@ -33,10 +33,10 @@ var latest: Finding? = none
 
 // A goal stays the nearest all the way to it, so following the advice takes no new search.
 live goal: Layout? = if @is_on
-  and @latest is some(it)
-  and it.number == game.number
-  and it.star == @next_star
-  and changes.is_on_the_way(it.from, game.order, it.goal) {
+    and @latest is some(it)
+    and it.number == game.number
+    and it.star == @next_star
+    and changes.is_on_the_way(it.from, game.order, it.goal) {
   it.goal
 } else {
   none
@@ -59,11 +59,18 @@ task look {
   least = journal.margin_for(star, game.par)
 
   // If the worker can't be loaded, the page holds still for the search, which is about a second.
-  found = await worker.run(() => scout.nearest(place, from, least)) else scout.nearest(place, from, least)
-  @latest = Finding { number, star, from, goal: found?.order else panic("the guide's arch will do") }
+  found =
+    await worker.run(() => scout.nearest(place, from, least)) else scout.nearest(place, from, least)
+  @latest = Finding {
+    number,
+    star,
+    from,
+    goal: found?.order else panic("the guide's arch will do"),
+  }
 }
 
-// In `wedge_in_hand`, the picture has an arch that isn't laid yet, which the nudge doesn't speak of.
+// In `wedge_in_hand`, the picture has an arch that isn't laid yet, which the nudge doesn't speak
+// of.
 pub type Step =
   | off
   | looking

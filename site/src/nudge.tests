@@ -1,0 +1,155 @@
+// When a nudge starts again and when it ends, whatever this tab or another does.
+import json
+import test_tabs { BrowserTab, becomes_true, css, open_tab, wait }
+import ./helpers {
+  ask_for_nudge, drawn_word, follow_nudge, nudge_answer, nudge_says, open_at, saved, travel,
+}
+import ./journal { Score }
+
+with test_tabs
+
+const advised = "Move B between E and A"
+
+// At crevasse 2, with FEADCB laid and Do it next.
+fn ready_to_do_it() -> BrowserTab {
+  tab = open_at(2, "FEADCB")
+  _ = ask_for_nudge(tab)
+  tab.click("Show me")
+  expect nudge_says(tab) == advised
+  tab
+}
+
+// No stars erases the score.
+fn score_from_another_tab(tab: BrowserTab, count: Int, margin: Int = 20, is_heard: Bool = true) {
+  var written = saved(tab)
+  written.scores = Map()
+  if Stars.of(count) is some(stars) { written.scores[2] = Score { margin, stars } }
+  tab.store(:local, "journal", json.encode(written), is_heard: is_heard)
+}
+
+test "when another tab earns stars with the arch, the nudge aims at one more" {
+  tab = open_at(2, "FECADB")
+  expect ask_for_nudge(tab) == "This arch will do. Send the climbers."
+  other = open_tab("/")
+  for control in ["Send the climbers", "Skip to the end"] { other.click(control) }
+  expect saved(tab).scores[2] == Score { margin: 36, stars: 2, arch: "FECADB" }
+  expect nudge_answer(tab) == "2 changes from another star"
+  expect follow_nudge(tab).1 == "FBECAD" and tab.is_disabled("Send the climbers")
+  expect follow_nudge(tab).1 == "FBCADE" and drawn_word(other) == "FBCADE"
+}
+
+test "of two tabs that are about to do it, only the first does" {
+  first = ready_to_do_it()
+  second = open_tab("/")
+  _ = ask_for_nudge(second)
+  second.click("Show me")
+  first.click("Do it")
+  second.press("n")
+  expect nudge_answer(second) == "This arch will do. Send the climbers."
+  expect (drawn_word(second), saved(second).arches[2]) == ("FEBADC", "FEBADC")
+}
+
+test "in a tab that slept through a change of the arch, each step only starts on the new arch" {
+  tab = open_at(2, "FEADCB")
+  presses = each(0..3)
+  for _ in 0..presses {
+    tab.press("n")
+    wait(50ms)
+  }
+
+  others = `{"at":2,"arches":[[2,"FBCA"]]}`
+  tab.store(:local, "journal", others, is_heard: false)
+  tab.click(["Nudge", "Show me", "Do it"][presses])
+  expect (drawn_word(tab), tab.stored(:local, "journal")) == ("FBCA", others)
+  expect nudge_answer(tab) == "2 changes from a crossing" and tab.is_disabled("Undo")
+  expect tab.has_text(css(".nudge"), "Wedge D is marked.")
+}
+
+test "in a tab that slept through a change of the stars, Do it changes nothing" {
+  (stars, said) = each((1, "1 change from another star"), (3, ""))
+  tab = ready_to_do_it()
+  score_from_another_tab(tab, stars, is_heard: false)
+  before = tab.stored(:local, "journal")
+  tab.click("Do it")
+  expect (drawn_word(tab), nudge_answer(tab)) == ("FEADCB", said)
+  expect tab.stored(:local, "journal") == before
+}
+
+test "a nudge starts again if the stars change and change back, but not if only the margin does" {
+  tab = ready_to_do_it()
+  for stars in [1, 0] { score_from_another_tab(tab, stars) }
+  expect nudge_answer(tab) == "1 change from a crossing"
+  score_from_another_tab(tab, 1)
+  expect nudge_answer(tab) == "1 change from another star"
+  tab.click("Show me")
+  score_from_another_tab(tab, 1, margin: 21)
+  expect nudge_answer(tab) == advised
+}
+
+type Ending = close | escape | send | leave | reload | three_stars
+
+test "a nudge that has ended stays off, and the next starts from its count" {
+  set_time_limit(120s)
+  tab = ready_to_do_it()
+  match each(Ending.all) {
+    :close => tab.click("Close the nudge")
+    :escape => tab.press("escape")
+    :send => for _ in 0..3 { tab.press("s") }
+    :leave => for number in [3, 2] { travel(tab, number) }
+    :reload => tab.reload()
+    :three_stars => for stars in [3, 0] { score_from_another_tab(tab, stars) }
+  }
+
+  expect nudge_answer(tab) == "" and saved(tab).arches[2] == "FEADCB"
+  expect ask_for_nudge(tab) == "1 change from a crossing"
+}
+
+test "a search that's left behind says nothing at the next crevasse" {
+  tab = open_at(3, "")
+  tab.press("n")
+  travel(tab, 2)
+  expect nudge_answer(tab) == ""
+  expect ask_for_nudge(tab) == "6 changes from a crossing"
+  travel(tab, 3)
+  expect ask_for_nudge(tab) == "7 changes from a crossing"
+}
+
+test "closing the help, or picking the same crevasse from the route, leaves a nudge as it is" {
+  tab = ready_to_do_it()
+  tab.click("How to play")
+  for key in ["n", "escape"] { tab.press(key) }
+  travel(tab, 2)
+  expect nudge_answer(tab) == advised
+}
+
+test "Nudge is disabled while the climbers are walking or falling, even with a wedge in hand" {
+  tab = open_at(2, "FEADCB")
+  tab.set_frame_rate(4)
+  tab.click("Send the climbers")
+  tab.press_in("Move wedge F", "space")
+  tab.press("right")
+  expect tab.is_disabled("Nudge")
+  tab.press("escape")
+  expect becomes_true(30s, () => tab.count(css(".hinge")) == 4)
+  tab.press("n")
+  expect tab.is_disabled("Nudge") and nudge_says(tab) == "" and tab.count(css(".hinge")) == 4
+  expect becomes_true(30s, () => tab.is_visible("Back to the arch")) and tab.is_enabled("Nudge")
+}
+
+test "a nudge says nothing of the laid arch while a wedge in hand shows another" {
+  tab = ready_to_do_it()
+  tab.press_in("Move wedge F", "space")
+  for key in ["right", "n"] { tab.press(key) }
+  expect nudge_answer(tab) == "Waiting for you to put the wedge down…"
+
+  // This Escape only puts the wedge back.
+  tab.press("escape")
+  expect nudge_says(tab) == advised and saved(tab).arches[2] == "FEADCB"
+}
+
+test "a nudge can be followed when nothing can be saved" {
+  tab = open_at(3, "FeCa")
+  tab.set_storage_full(true)
+  _ = ask_for_nudge(tab)
+  for word in ["FeCaB", "FeCaBD"] { expect follow_nudge(tab).1 == word }
+}
