@@ -17,6 +17,11 @@ section :global(.sortable-handle) { left: 0; padding: 0.2rem 0.45rem; opacity: 0
 .wedge-card { border-inline: 3px solid transparent }
 .hinged-before { border-left-color: var(--blame) }
 .hinged-after { border-right-color: var(--blame) }
+
+/* A nudge's mark is a dashed frame and an arrowhead, where a hinge's is a bar down one side. */
+.nudged::before { content: ""; position: absolute; inset: -1px; border: 2px dashed var(--nudge); border-radius: inherit }
+.nudged::after { content: ""; position: absolute; top: 0; left: calc(50% - 0.45rem); width: 0.9rem; height: 0.7rem; background: var(--nudge); clip-path: polygon(0 0, 100% 0, 50% 100%) }
+
 .wedge-card svg { width: 100%; height: auto; overflow: visible }
 .wedge-card text { fill: #2c4d7c; font-size: 22px; font-weight: 700; text-anchor: middle; dominant-baseline: central }
 .size { font-size: 0.75rem; color: var(--faint); white-space: nowrap }

@@ -5,6 +5,7 @@ import ./attempt
 import ./blocks { Snow }
 import ./game
 import ./layout { Placed }
+import ./nudge
 import ./plan
 import ./words
 
@@ -49,6 +50,7 @@ view LaidCard(placed: Placed) {
     aria-describedby="size-{placed.id}"
     class.hinged-before={@position is some(at) and is_blamed(at)}
     class.hinged-after={@position is some(at) and is_blamed(at + 1)}
+    class.nudged={nudge.marked == placed.id}
     aria-pressed={placed.is_flipped}
     on.click={game.flip(placed.id)}
   >
@@ -72,6 +74,7 @@ view SpareCard(placed: Placed) {
     id="wedge-{placed.id}"
     aria-label="Add {layout.letter(placed.id)}"
     aria-describedby="size-{placed.id}"
+    class.nudged={nudge.marked == placed.id}
     on.pointerenter={if not event.touch { plan.point_at(placed.id) }}
     on.pointerleave={plan.point_at(none)}
     on.click={

@@ -6,8 +6,8 @@ pub type Deed = put(Int) | flip | take_out
 
 pub data Change { id: Int, deed: Deed }
 
-pub fn Change.made_to(self, take order: Layout) -> Layout {
-  var changed = order
+pub fn Change.made_to(self, order: Layout) -> Layout {
+  var changed = copy order
   match @deed {
     :put(position) => changed.put(@id, position)
     :flip => changed.flip(@id)

@@ -91,7 +91,10 @@ pub fn transform(tab: BrowserTab, target: Str) -> List<F64> {
 pub fn block(letter: Str) -> Text { css(".world > .block", text: letter) }
 
 pub fn open_at(number: Int, word: Str) -> BrowserTab {
-  open_journal(json.encode(Journal { at: number, arches: Map.of([number], at => (at, Text(word))) }))
+  open_journal(json.encode(Journal {
+    at: number,
+    arches: Map.of([number], at => (at, Text(word))),
+  }))
 }
 
 // What the nudge says just now, which is nothing if it's off.

@@ -59,14 +59,10 @@ task look {
   least = journal.margin_for(star, game.par)
 
   // If the worker can't be loaded, the page holds still for the search, which is about a second.
-  found =
-    await worker.run(() => scout.nearest(place, from, least)) else scout.nearest(place, from, least)
-  @latest = Finding {
-    number,
-    star,
-    from,
-    goal: found?.order else panic("the guide's arch will do"),
-  }
+  answer = await worker.run(() => scout.nearest(place, from, least))
+  found = answer else scout.nearest(place, from, least)
+  nearest = found else panic("the guide's arch will do")
+  @latest = Finding { number, star, from, goal: nearest.order }
 }
 
 // In `wedge_in_hand`, the picture has an arch that isn't laid yet, which the nudge doesn't speak
@@ -91,6 +87,19 @@ pub live step: Step = if not @is_on {
   }
 } else {
   :looking
+}
+
+// The wedge to change.
+pub live marked = match @step {
+  :counted(_, change) | :shown(change) => some(change.id)
+  else => none
+}
+
+// The arch that the change would make. The view keeps room for it while a wedge is in hand.
+pub live proposed = if @shown_on == @occasion and @goal is some(goal) {
+  changes.first(game.order, goal).map(change => game.crevasse.build(change.made_to(game.order)))
+} else {
+  none
 }
 
 // The climbers are never out while there's a nudge.

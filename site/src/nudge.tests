@@ -15,9 +15,12 @@ fn ready_to_do_it() -> BrowserTab {
   tab = open_at(2, "FEADCB")
   _ = ask_for_nudge(tab)
   tab.click("Show me")
-  expect nudge_says(tab) == advised
+  expect nudge_says(tab) == advised and drawn_marks(tab) == 3
   tab
 }
+
+// The card, the block and the outline.
+fn drawn_marks(tab: BrowserTab) -> Int { tab.count(css(".nudged, .proposal")) }
 
 // No stars erases the score.
 fn score_from_another_tab(tab: BrowserTab, count: Int, margin: Int = 20, is_heard: Bool = true) {
@@ -62,7 +65,7 @@ test "in a tab that slept through a change of the arch, each step only starts on
   tab.click(["Nudge", "Show me", "Do it"][presses])
   expect (drawn_word(tab), tab.stored(:local, "journal")) == ("FBCA", others)
   expect nudge_answer(tab) == "2 changes from a crossing" and tab.is_disabled("Undo")
-  expect tab.has_text(css(".nudge"), "Wedge D is marked.")
+  expect tab.texts(css(".nudged text")) == ["D"]
 }
 
 test "in a tab that slept through a change of the stars, Do it changes nothing" {
@@ -100,7 +103,7 @@ test "a nudge that has ended stays off, and the next starts from its count" {
     :three_stars => for stars in [3, 0] { score_from_another_tab(tab, stars) }
   }
 
-  expect nudge_answer(tab) == "" and saved(tab).arches[2] == "FEADCB"
+  expect nudge_answer(tab) == "" and drawn_marks(tab) == 0 and saved(tab).arches[2] == "FEADCB"
   expect ask_for_nudge(tab) == "1 change from a crossing"
 }
 
@@ -140,7 +143,7 @@ test "a nudge says nothing of the laid arch while a wedge in hand shows another"
   tab = ready_to_do_it()
   tab.press_in("Move wedge F", "space")
   for key in ["right", "n"] { tab.press(key) }
-  expect nudge_answer(tab) == "Waiting for you to put the wedge down…"
+  expect nudge_answer(tab) == "Waiting for you to put the wedge down…" and drawn_marks(tab) == 0
 
   // This Escape only puts the wedge back.
   tab.press("escape")

@@ -4,6 +4,8 @@ import ./helpers {
   ask_for_nudge, drawn_word, follow_nudge, nudge_answer, nudge_says, on_route, open_at,
   open_journal, saved,
 }
+import ./charted
+import ./spot
 
 with test_tabs
 
@@ -13,17 +15,41 @@ fn send(tab: BrowserTab) {
   for control in ["Send the climbers", "Skip to the end"] { tab.click(control) }
 }
 
+// The letters that are marked in the arch's row, in the pile and in the picture.
+fn marks(tab: BrowserTab) -> List<Text> {
+  [".arch-row .nudged text", ".pile-row .nudged text", ".block:has(.arrowhead)"].map(
+    it => tab.texts(css(it)).join("")
+  )
+}
+
+fn outline(tab: BrowserTab) -> List<Text> {
+  List.filled_by(
+    tab.count(css(".proposal polygon")),
+    i => tab.attribute(css(".proposal polygon:nth-child({i + 1})"), "points") else "",
+  )
+}
+
+fn outline_of(number: Int, word: Str) -> List<Text> {
+  it = charted.crevasses[number - 1]
+  built = it.build(it.layout_of(word))
+  List.filled_by(word.size, i => spot.points(spot.corners(built, i)))
+}
+
 test "after a collapse, a nudge calls the climbers back and mends the arch in three steps" {
   tab = open_at(2, "FEADCB")
   send(tab)
   expect tab.is_visible("It hinged open")
   before = tab.stored(:local, "journal")
   expect ask_for_nudge(tab) == "1 change from a crossing" and tab.is_visible("Send the climbers")
+  expect marks(tab) == ["B", "", "B"] and outline(tab) == []
   tab.click("Show me")
+  expect marks(tab) == ["B", "", "B"] and outline(tab) == outline_of(2, "FEBADC")
+  expect tab.attribute(css(".new-place"), "points") == outline(tab)[2]
   expect nudge_says(tab) == "Move B between E and A" and drawn_word(tab) == "FEADCB"
   expect tab.stored(:local, "journal") == before and tab.is_disabled("Undo")
   tab.click("Do it")
   expect (drawn_word(tab), saved(tab).arches[2], nudge_says(tab)) == ("FEBADC", "FEBADC", will_do)
+  expect marks(tab) == ["", "", ""] and outline(tab) == []
   send(tab)
   expect on_route(tab, 2) == (3, "46 mm") and tab.is_disabled("Nudge")
   tab.press("n")
@@ -35,11 +61,14 @@ test "a nudge starts again at each change to the arch, and a reload ends it" {
   _ = ask_for_nudge(tab)
   tab.click("Show me")
   tab.click("Flip F")
+  expect outline(tab) == []
   expect nudge_answer(tab) == "2 changes from a crossing" and tab.is_visible("Show me")
+  expect marks(tab) == ["B", "", "B"] and outline(tab) == []
   tab.click("Undo")
   expect nudge_answer(tab) == "1 change from a crossing" and tab.is_visible("Show me")
   tab.click("Hint")
   expect (drawn_word(tab), nudge_answer(tab)) == ("FB", "4 changes from a crossing")
+  expect marks(tab) == ["", "A", ""]
   tab.reload()
   expect (drawn_word(tab), nudge_answer(tab)) == ("FB", "") and tab.is_enabled("Nudge")
 }
@@ -82,6 +111,7 @@ test "from no arch at all, the count goes down by one each time, with no waiting
   set_time_limit(120s)
   tab = open_at(8, "")
   _ = ask_for_nudge(tab)
+  expect marks(tab) == ["", "A", ""]
   for left in reverse 1..=10 {
     expect nudge_says(tab) == "{left.with_noun("change", "changes")} from a crossing"
     _ = follow_nudge(tab)
@@ -101,6 +131,7 @@ test "while it looks it says so, and its answer is for the arch that's laid by t
   tab.click("Flip F")
   for _ in 0..9 {
     expect nudge_says(tab) == "Looking for the nearest arch…"
+    expect marks(tab) == ["", "", ""]
     wait(1ms)
   }
 

@@ -1,5 +1,5 @@
-// A second way to count changes, from README.md's rules, for tests to compare the page with. An arch
-// is just a word here, and this must call none of the page's code.
+// A second way to count changes, from README.md's rules, for tests to compare the page with. An
+// arch is just a word here, and this must call none of the page's code.
 
 // Every word that's one change from this one, in the order that a nudge prefers them.
 pub fn neighbors(word: Str, pile_size: Int) -> List<Text> {

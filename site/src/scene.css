@@ -17,10 +17,20 @@
 .tip { fill: currentColor; stroke: var(--night); stroke-width: 1.5; transition: transform var(--settle) }
 .ghost { opacity: 0.5; pointer-events: none }
 
+.nudged { --snow: var(--nudge) }
+.arrowhead { fill: var(--nudge); stroke: var(--night); stroke-width: 2; stroke-linejoin: round }
+
+/* The dark edge keeps it clear against both snow and sky. */
+.proposal { pointer-events: none; filter: drop-shadow(0 0 1px var(--night)) drop-shadow(0 0 1px var(--night)) }
+.proposal polygon { fill: none; stroke: var(--nudge); stroke-width: 2.5px; stroke-linejoin: round; vector-effect: non-scaling-stroke }
+.new-place { fill: var(--nudge); fill-opacity: 0.5; pointer-events: none }
+
 /* A collapse is moved frame by frame, and the wreck has letters of its own. */
 .falling .block { transition: none; pointer-events: none }
 .falling .block text { fill: #3d6396; stroke: none; transform: none !important }
 
 @media (max-width: 599px), (max-height: 540px) {
   .landed .block text { font-size: 20px }
+  .arrowhead { transform: scale(1.7) }
+  .proposal polygon { stroke-width: 1.5px }
 }

@@ -1,7 +1,7 @@
 // The picture of the crevasse and the arch.
 import page
 import extra/sortable/dragging
-import ./arch { Block }
+import ./arch { Arch, Block }
 import ./attempt
 import ./blocks { Snow }
 import ./crevasse
@@ -9,6 +9,7 @@ import ./fall
 import ./forces { ThrustLine }
 import ./game
 import ./layout
+import ./nudge
 import ./party { Party }
 import ./plan { Piece }
 import ./scenery
@@ -19,7 +20,8 @@ live frame = spot.frame_around(game.crevasse.build(game.guide))
 
 // The view has room for all that's drawn, but holds still under a block that's being dragged.
 live in_view = @frame.pulled_back_for(
-  if plan.grip is none { plan.extended else plan.built } else { game.crevasse.build(game.order) }
+  if plan.grip is none { plan.extended else plan.built } else { game.crevasse.build(game.order) },
+  outlined: nudge.proposed,
 )
 
 live zoom = @frame.size.y / @in_view.size.y
@@ -102,6 +104,9 @@ view World() {
 
   // The line belongs to the arch as it stood, so it's left out while the arch folds.
   if attempt.collapse is none or attempt.fall_seconds < 0.6 or @has_let_go { <ThrustLine/> }
+  if nudge.step is :shown(change) and nudge.proposed is some(built) {
+    <Proposal built={built} changed={change.id}/>
+  }
   if @has_let_go { <wreck.Letters built={plan.built}/> }
   if attempt.collapse is some(collapse) {
     <wreck.Hinges built={plan.built} hinges={collapse.hinges} seconds={attempt.fall_seconds}/>
@@ -121,6 +126,7 @@ view Laid(block: Block, stance: Stance) {
     class="block"
     role="presentation"
     class.held={plan.grip?.piece.id == block.id}
+    class.nudged={nudge.marked == block.id}
     on.pointerdown={
       // A second finger mustn't take the block from the first.
       if not @drag.is_lifted { @dragged = none }
@@ -132,6 +138,21 @@ view Laid(block: Block, stance: Stance) {
   >
     <Snow wedge={block.wedge} thickness={game.crevasse.thickness} is_flipped={block.is_flipped}/>
     <text style.transform="translateY({@label_drop}px)">{layout.letter(block.id)}</text>
+    if nudge.marked == block.id {
+      <g transform="translate(0 {-game.crevasse.thickness / 20 - 2})">
+        <path class="arrowhead" d="M 0 0 l -11 -17 h 22 Z"/>
+      </g>
+    }
+  </g>
+}
+
+// The outline of the arch that a nudge's change would make.
+view Proposal(built: Arch, changed: Int) {
+  if built.blocks.find_where(block => block.id == changed) is some(position) {
+    <polygon class="new-place" points={spot.points(spot.corners(built, position))}/>
+  }
+  <g class="proposal">
+    for i, _ in built.blocks { <polygon points={spot.points(spot.corners(built, i))}/> }
   </g>
 }
 

@@ -40,6 +40,12 @@ pub fn outline(wedge: Wedge, thickness: Int) -> List<Spot> {
   [at(-wide, up), at(wide, up), at(narrow, -up), at(-narrow, -up)]
 }
 
+// The four corners of the block that's at this position in an arch.
+pub fn corners(built: Arch, position: Int) -> List<Spot> {
+  (left, right) = (built.joints[position], built.joints[position + 1])
+  [left.top, right.top, right.under, left.under].map(of)
+}
+
 const headroom = 135.0
 const clearance = 40.0
 
@@ -57,10 +63,10 @@ pub fn Frame.spot_at(self, offset: Spot, box: Spot) -> Spot {
 }
 
 // A larger frame of the same shape, if that's needed to show every block of this arch, with a
-// climber on top.
-pub fn Frame.pulled_back_for(self, built: Arch) -> Frame {
+// climber on top, and of any other that's outlined.
+pub fn Frame.pulled_back_for(self, built: Arch, outlined: Arch? = none) -> Frame {
   var left = @corner.x, right = @corner.x + @size.x, bottom = @corner.y + @size.y, crown = 0.0
-  for joint in built.joints {
+  for joint in built.joints + (outlined?.joints else []) {
     for end in [of(joint.top), of(joint.under)] {
       (left, right) = (min(left, end.x - clearance), max(right, end.x + clearance))
       (crown, bottom) = (min(crown, end.y), max(bottom, end.y + clearance))

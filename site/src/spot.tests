@@ -7,7 +7,7 @@ test "each block is drawn with its corners on the joints that the calculation us
     built = crevasse.build(crevasse.layout_of(crevasse.guide))
     for i, block in built.blocks {
       (left, right) = (built.joints[i], built.joints[i + 1])
-      corners = if block.is_flipped {
+      ends = if block.is_flipped {
         [left.under, right.under, right.top, left.top]
       } else {
         [left.top, right.top, right.under, left.under]
@@ -16,9 +16,16 @@ test "each block is drawn with its corners on the joints that the calculation us
       stance = stance_of(block)
       for at, local in outline(block.wedge, built.thickness) {
         flipped = if block.is_flipped { Spot { x: local.x, y: -local.y } } else { local }
-        expect (stance.at + flipped.turned(stance.degrees) - of(corners[at])).length() < 0.1
+        expect (stance.at + flipped.turned(stance.degrees) - of(ends[at])).length() < 0.1
       }
     }
+  }
+}
+
+fn expect_inside(frame: Frame, built: Arch) {
+  for point in built.joints.flat_map(joint => [joint.top, joint.under]) {
+    offset = of(point) - frame.corner
+    expect 0.0 < offset.x < frame.size.x and 0.1999 < offset.y / frame.size.y < 1.0
   }
 }
 
@@ -36,9 +43,13 @@ test "any arch is inside the frame that's pulled back for it, and below the head
     built = crevasse.build(order)
     frame = usual.pulled_back_for(built)
     expect (frame.size.x / frame.size.y).is_near(usual.size.x / usual.size.y, 0.001)
-    for point in built.joints.flat_map(joint => [joint.top, joint.under]) {
-      offset = of(point) - frame.corner
-      expect 0.0 < offset.x < frame.size.x and 0.1999 < offset.y / frame.size.y < 1.0
+    expect_inside(frame, built)
+
+    // So are both, when another is outlined.
+    order.flip(rng.below(crevasse.pile.size))
+    outlined = crevasse.build(order)
+    for it in [built, outlined] {
+      expect_inside(usual.pulled_back_for(built, outlined: outlined), it)
     }
   }
 }

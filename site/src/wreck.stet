@@ -24,10 +24,7 @@ pub view Hinges(built: Arch, hinges: [Corner], seconds: F64) {
 
 pub view Outline(built: Arch) {
   <g class="outline">
-    for i, _ in built.blocks {
-      (left, right) = (built.joints[i], built.joints[i + 1])
-      <polygon points={spot.points([left.top, right.top, right.under, left.under].map(spot.of))}/>
-    }
+    for i, _ in built.blocks { <polygon points={spot.points(spot.corners(built, i))}/> }
   </g>
 }
 
