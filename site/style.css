@@ -60,7 +60,9 @@ body { background: var(--night); color: var(--ink) }
 
 @media (max-width: 899px) {
   .game > header { flex-wrap: wrap; gap: 0.5rem; padding: 0.75rem 0.9rem 0 }
-  .game { grid-template-rows: auto minmax(min(50vw, 70dvh), 1fr) auto }
+  /* The picture gives up the room that a nudge takes, so that nothing is pushed off the screen. */
+  .game { grid-template-rows: auto minmax(calc(min(50vw, 70dvh) - var(--nudge-room, 0px)), 1fr) auto }
+  .game:has(.nudge.on) { --nudge-room: 2.15rem }
   .game > header h2 { font-size: 1.45rem }
   .game > header p { font-size: 0.8rem }
   .game > header .loads { font-size: 0.72rem }

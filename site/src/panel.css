@@ -11,6 +11,7 @@
 .buttons { display: flex; gap: 0.5rem }
 .buttons > :last-child { flex: 1 }
 .buttons button { min-height: 2.5rem; font-size: 1rem; font-weight: 700 }
+.buttons:has(> :nth-child(3)) > * { flex: auto; padding-inline: 0.4rem; line-height: 1; white-space: normal }
 .buttons .primary:disabled { color: var(--faint); background: var(--panel); opacity: 0.7 }
 .verdict { display: flex; align-items: center; justify-content: space-between; margin: 0; font: 600 1.35rem/1.2 var(--font-heading) }
 
@@ -35,5 +36,13 @@
   .checks b, .verdict { font-size: 1.05rem }
   .checks small { font-size: 0.7rem; line-height: 1.2 }
   .advice { min-height: 0; overflow-y: auto; font-size: 0.75rem; line-height: 1.25 }
-  .buttons button { height: 2.25rem; min-height: 0; padding-inline: 0.5rem; font-size: 0.9rem }
+  .buttons button { height: 2.25rem; min-height: 0; padding-inline: 0.5rem; font-size: 0.8rem }
+  .buttons { gap: 0.3rem }
+}
+
+/* On the smallest of those, the checks close up to make room for a nudge. */
+@media (max-height: 360px) and (orientation: landscape) {
+  .panel:has(:global(.nudge.on)) { gap: 0.15rem; padding-block: 0.2rem }
+  .panel:has(:global(.nudge.on)) .checks > div { padding-block: 0.05rem }
+  .panel:has(:global(.nudge.on)) .checks :is(dt, b) { font-size: 0.75rem; line-height: 1.1 }
 }

@@ -88,3 +88,80 @@ test "on a phone on its side, the arch, the checks and the button are in sight o
   for step in ["Send the climbers", "Skip to the end"] { tab.tap(step) }
   expect not tab.bounding_box("Next crevasse").overlaps(tab.bounding_box(css(".bench")))
 }
+
+fn open_phone(screen: Screen, journal: Str) -> BrowserTab {
+  tab = open_blank_tab()
+  tab.add_touch_screen()
+  tab.resize(screen.width, screen.height)
+  tab.store(:local, "journal", journal)
+  tab.visit("/")
+  tab
+}
+
+const phones =
+  [(844, 390), (390, 844), (568, 320)].map(((width, height)) => Screen { width, height })
+
+// None of these is off the screen or under another.
+fn expect_apart(tab: BrowserTab, screen: Screen, selector: Str, count: Int) {
+  boxes = tab.bounding_boxes(css(selector))
+  expect boxes.size == count
+  for box in boxes {
+    expect screen.shows(box) and boxes.count(it => it.overlaps(box)) == 1
+  }
+}
+
+test "on a phone, the arch, its outline, the checks, the cards and a nudge are in sight at every step" {
+  set_time_limit(120s)
+  screen = each(phones)
+  tab = open_phone(screen, `{"at":8}`)
+  tab.set_reduced_motion(true)
+  for _ in 0..21 {
+    tab.tap(css("#nudge"))
+    wait(50ms)
+    expect_apart(tab, screen, ".checks > div, .advice, .nudge, .buttons button, .sortable-row", 15)
+    expect tab.bounding_box(css(".advice")).height >= 15.0
+    if drawn_word(tab) != "" { expect_in_the_clear(tab, screen, drawn_word(tab).size) }
+    if tab.is_visible("Do it") { expect_outline_in_the_clear(tab, screen) }
+  }
+
+  expect drawn_word(tab) == "IfDABEHCG"
+}
+
+fn expect_outline_in_the_clear(tab: BrowserTab, screen: Screen) {
+  covers = tab.bounding_boxes(css("hgroup, .tools, .bench, .panel"))
+  for box in tab.bounding_boxes(css(".proposal polygon")) {
+    expect screen.shows(box) and not covers.any(it => it.overlaps(box))
+  }
+}
+
+test "the view makes room for an outline that goes where the arch doesn't" {
+  set_time_limit(120s)
+  screen = each(Screen { width: 1280, height: 800 }, Screen { width: 844, height: 390 })
+  tab = open_on(screen, 8, "IGFDEBHC")
+  tab.press("n")
+  for word in ["IGFDEBHC", "abcdefghi", "dHaCbEFgI", "igfHACBED"] {
+    lay_from_another_tab(tab, 8, word)
+    wait(50ms)
+    tab.click("Show me")
+    wait(1s)
+    expect_outline_in_the_clear(tab, screen)
+    expect_in_the_clear(tab, screen, word.size)
+  }
+}
+
+test "on a phone that has no room to spare, a nudge doesn't push the buttons down" {
+  tab = open_phone(Screen { width: 360, height: 740 }, `{"at":8,"arches":[[8,"IdFaEBHCG"]]}`)
+  before = tab.bounding_box("Send the climbers")
+  tab.press("n")
+  wait(50ms)
+  expect tab.is_visible("This arch will do. Send the climbers.")
+  expect tab.bounding_box("Send the climbers").y < before.y + 0.5
+}
+
+test "on a phone, Nudge fits beside both of a finished crossing's buttons" {
+  screen = each(phones)
+  tab = open_phone(screen, `{"at":2,"arches":[[2,"BECDAF"]]}`)
+  for key in ["s", "s"] { tab.press(key) }
+  expect_apart(tab, screen, ".buttons button", 3)
+  expect not tab.overflows_horizontally(css(".buttons, .buttons button"))
+}
