@@ -23,13 +23,16 @@ live pressures = if attempt.crossing is some(it) {
   }
 }
 
+// The line leaves the snow, and is dashed.
+pub live escapes = @pressures.any(it => it.spare < 0.0)
+
 fn spot_of(pressure: Pressure) -> Spot { spot.at(pressure.x, pressure.y) }
 
 pub view ThrustLine() {
   live path = "M {spot.points(@pressures.map(spot_of))}"
 
   if @pressures.is_empty() { return }
-  <g class="thrust" class.escapes={@pressures.any(it => it.spare < 0.0)}>
+  <g class="thrust" class.escapes={@escapes}>
     <path class="glow" d={@path}/>
     <path class="line" d={@path}/>
 

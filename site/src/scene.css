@@ -11,6 +11,13 @@
 .block text { fill: #3d6396; font-size: 16px; transition: transform var(--settle), fill var(--settle) }
 .landed .block text { fill: var(--ink); stroke: rgb(11 21 48 / 0.55); stroke-width: 3; paint-order: stroke; font-size: 13px }
 
+/* These wait for the blocks' own letters to slide into place beneath them, as the line does. */
+.over-line { pointer-events: none; animation: cover 500ms ease-in }
+.over-line g { transition: transform var(--settle) }
+.over-line text { fill: var(--ink); stroke: var(--night); stroke-width: 0.7em; stroke-linejoin: round; paint-order: stroke; font-size: 13px }
+
+@keyframes cover { from, 50% { opacity: 0 } }
+
 .aim { color: var(--amber); pointer-events: none }
 .aim.near { color: var(--mint) }
 .ring { fill: currentColor; fill-opacity: 0.25; stroke: currentColor; stroke-width: 2.5; stroke-dasharray: 6 4.47 }
@@ -30,7 +37,7 @@
 .falling .block text { fill: #3d6396; stroke: none; transform: none !important }
 
 @media (max-width: 599px), (max-height: 540px) {
-  .landed .block text { font-size: 20px }
+  .landed .block text, .over-line text { font-size: 20px }
   .arrowhead { transform: scale(1.7) }
   .proposal polygon { stroke-width: 1.5px }
 }

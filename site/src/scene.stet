@@ -107,6 +107,7 @@ view World() {
   if nudge.step is :shown(change) and nudge.proposed is some(built) {
     <Proposal built={built} changed={change.id}/>
   }
+  if forces.escapes and attempt.collapse is none { <LettersOverLine/> }
   if @has_let_go { <wreck.Letters built={plan.built}/> }
   if attempt.collapse is some(collapse) {
     <wreck.Hinges built={plan.built} hinges={collapse.hinges} seconds={attempt.fall_seconds}/>
@@ -114,12 +115,24 @@ view World() {
   if not plan.fit.lands { <Aim seat={@seat}/> }
 }
 
+// The letters move under an arch that has landed, to be out of the thrust line's way.
+live label_drop = if plan.fit.lands { game.crevasse.thickness / 20 + 13 } else { 0 }
+
+// A line that leaves the snow can still reach them, so then they're drawn again on top of it.
+view LettersOverLine() {
+  <g class="over-line">
+    for block in plan.built.blocks {
+      stance = spot.stance_of(block)
+      <g style.transform="translate({stance.at.x}px, {stance.at.y}px) rotate({stance.degrees}deg)">
+        <text y={@label_drop}>{layout.letter(block.id)}</text>
+      </g>
+    }
+  </g>
+}
+
 view Laid(block: Block, stance: Stance) {
   // A falling block fades into the dark.
   live opacity = (3.0 - (stance.at.y - spot.stance_of(block).at.y) / 120.0).clamp(0.0, 1.0)
-
-  // The letters move under an arch that has landed, to be out of the thrust line's way.
-  live label_drop = if plan.fit.lands { game.crevasse.thickness / 20 + 13 } else { 0 }
 
   // The cards are the way to do the same by the keys, or with a screen reader.
   <g

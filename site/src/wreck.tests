@@ -138,3 +138,18 @@ test "an arch that can't carry itself says so, and falls before anyone is on it"
   tab.click("Skip to the end")
   expect advice(tab).starts_with("Its own weight opened it at ")
 }
+
+test "the dashed line passes behind the letters of an arch that can't carry itself, until it folds" {
+  tab = open_tab("/")
+  travel(tab, 3)
+  lay(tab, "FBeaCD")
+  over_line = css(".escapes ~ .over-line text")
+  expect tab.texts(over_line).join("") == "FBEACD"
+  expect transform(tab, css(".over-line g", text: "E")) == transform(tab, block("E"))
+  tab.click("Send the climbers")
+  expect tab.texts(over_line).join("") == "FBEACD"
+  tab.click("Skip to the end")
+  expect tab.count(css(".over-line")) == 0
+  lay(tab, "FeCaDB")
+  expect tab.count(css(".thrust")) == 1 and tab.count(css(".over-line")) == 0
+}
