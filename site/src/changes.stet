@@ -66,6 +66,9 @@ fn most_in_order(from: [Placed], to: [Placed]) -> Int {
 
 // The first change that brings `to` one nearer: by letter, then as Deed lists them, then by place.
 pub fn first(from: Layout, to: Layout) -> Change? {
+  claim (result is none) == (fewest(from, to) == 0)
+  claim if result is some(change) { fewest(change.made_to(from), to) == fewest(from, to) - 1 }
+
   count = fewest(from, to)
   if count == 0 { return none }
   deeds = List.filled_by(from.chain.size + 1, position => Deed.put(position)) + [:flip, :take_out]

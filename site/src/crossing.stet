@@ -51,6 +51,9 @@ pub type Crossing {
 pub fn Crossing.new(arch: Arch, party: Party) -> Crossing {
   require not arch.blocks.is_empty()
   claim identical(result.arch, arch) and result.party == party
+  claim every step, line in result.lines {
+    balance.judge(arch, party.at(arch, step)) == :stands(line)
+  }
 
   var lines = List<Line>()
   for step in 0..=party.last_step(arch) {

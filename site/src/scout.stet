@@ -3,7 +3,7 @@ import ./arch { Arch }
 import ./balance
 import ./changes
 import ./crevasse { Crevasse }
-import ./crossing { Party }
+import ./crossing { Crossing, Party }
 import ./landings
 import ./layout { Layout }
 import ./statics
@@ -15,15 +15,67 @@ pub data Goal { order: Layout, count: Int, margin: Int }
 // Of the arches that have at least `least` to spare, the one that takes the fewest changes. Of
 // several, it's the one with the most to spare, and then the first as a word.
 pub fn nearest(place: Crevasse, from: Layout, least: Int) -> Goal? {
+  claim if result is some(goal) { is_true_of(goal, place, from) and goal.margin >= least }
+  claim every other in landings.candidates(place) {
+    if place.cross(other) returns some(crossed)
+        and crossed.margin() returns some(margin)
+        and margin >= least {
+      comes_first(result, changes.fewest(from, other), margin, other)
+    }
+  }
+
   nearest_of(landings.candidates(place), place, from, least)
 }
 
+spec fn is_true_of(goal: Goal, place: Crevasse, from: Layout) -> Bool {
+  goal.count == changes.fewest(from, goal.order)
+    and place.cross(goal.order)?.margin() == goal.margin
+}
+
+// A goal was found, and in that order it's no later than an arch with this count and this margin.
+spec fn comes_first(found: Goal?, count: Int, margin: Int, other: Layout) -> Bool {
+  goal = found else return false
+  if goal.count != count { return goal.count < count }
+  if goal.margin != margin { return goal.margin > margin }
+  goal.order.word() <= other.word()
+}
+
 fn nearest_of(candidates: [Layout], place: Crevasse, from: Layout, least: Int) -> Goal? {
+  claim if result is some(goal) { is_true_of(goal, place, from) and goal.margin >= least }
+  claim every other in candidates {
+    if place.cross(other) returns some(crossed)
+        and crossed.margin() returns some(margin)
+        and margin >= least {
+      comes_first(result, changes.fewest(from, other), margin, other)
+    }
+  }
+
   counts = candidates.map(order => changes.fewest(from, order))
   var steps = steps_to_try(place)
-  for count in 0..=(counts.max() else 0) {
+  for count in (counts.min() else 0)..=(counts.max() else 0) {
+    invariant every k, other in candidates {
+      if place.cross(other) returns some(crossed)
+          and crossed.margin() returns some(margin)
+          and margin >= least {
+        counts[k] >= count
+      }
+    }
+
     var best: Goal? = none
     for i, order in candidates {
+      invariant if best is some(it) {
+        is_true_of(it, place, from) and it.margin >= least and it.count == count
+      }
+
+      invariant every k in 0..i {
+        if counts[k] == count
+            and place.cross(candidates[k]) returns some(crossed)
+            and crossed.margin() returns some(margin)
+            and margin >= least {
+          comes_first(best, count, margin, candidates[k])
+        }
+      }
+
       if counts[i] != count { continue }
       needed = match best {
         none => least
@@ -51,6 +103,12 @@ fn steps_to_try(place: Crevasse) -> List<Int> {
 // Crossing every arch would take minutes, but most are ruled out by a step that ruled out another.
 // So the one that does it goes to the front.
 fn has_weak_step(built: Arch, party: Party, needed: Int, edit steps: List<Int>) -> Bool {
+  claim if result
+      and Crossing(built, party) returns crossed
+      and crossed.margin() returns some(margin) {
+    margin < needed
+  }
+
   if built.blocks.is_empty() { return false }
   at = steps.find_where(step => is_weak(built, party, step, needed)) else return false
   step = steps.remove(at)
@@ -59,12 +117,55 @@ fn has_weak_step(built: Arch, party: Party, needed: Int, edit steps: List<Int>) 
 }
 
 fn is_weak(built: Arch, party: Party, step: Int, needed: Int) -> Bool {
+  require not built.blocks.is_empty()
+  claim if result
+      and Crossing(built, party) returns crossed
+      and crossed.margin() returns some(margin) {
+    margin < needed
+  }
+
   if not (0 <= step <= party.last_step(built)) { return false }
   climbers = party.at(built, step)
 
+  // If the arch stands, its crossing has a line here, which is the one that's measured below.
+  prove if Crossing(built, party) returns crossed and crossed.collapse is none {
+    statics.holds(crossed.lines[step], built, climbers)
+      and balance.judge(built, climbers) == :stands(crossed.lines[step])
+  }
+
+  prove if Crossing(built, party) returns crossed and crossed.collapse is none {
+    every corner in statics.all_corners(built, climbers) {
+      thrust.clears(crossed.lines[step], corner)
+    }
+  }
+
   // Finding that there's no line at all takes a tenth of the time that measuring one does.
-  if thrust.search(statics.all_corners(built, climbers)) is :hinges(_) { return true }
-  needed > 0
-    and balance.judge(built, climbers) is :stands(line)
-    and balance.margin(line, built, climbers) < needed
+  if thrust.search(statics.all_corners(built, climbers)) is :hinges(hinges) {
+    prove if Crossing(built, party) returns crossed and crossed.collapse is none {
+      every hinge in hinges { thrust.clears(crossed.lines[step], hinge) }
+    }
+
+    prove if Crossing(built, party) returns crossed { crossed.collapse is not none }
+    return true
+  }
+
+  if needed <= 0 { return false }
+  :stands(line) = balance.judge(built, climbers) else return false
+  spare = balance.margin(line, built, climbers)
+  prove if Crossing(built, party) returns crossed and crossed.collapse is none {
+    identical(crossed.lines[step], line)
+      and identical(crossed.party.at(crossed.arch, step), climbers)
+  }
+
+  prove if Crossing(built, party) returns crossed
+      and crossed.collapse is none
+      and crossed.margins() returns margins {
+    margins[step] == spare
+  }
+
+  prove if Crossing(built, party) returns crossed and crossed.margin() returns some(least) {
+    least <= spare
+  }
+
+  spare < needed
 }
