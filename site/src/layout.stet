@@ -30,7 +30,9 @@ pub fn Layout.position_of(self, id: Int) -> Int? {
 }
 
 // The rest of the wedges, in their order and each the way up that it is.
-spec fn without(chain: [Placed], id: Int) -> [Placed] { chain.filter(placed => placed.id != id) }
+pub spec fn without(chain: [Placed], id: Int) -> [Placed] {
+  chain.filter(placed => placed.id != id)
+}
 
 // The wedges that are still in the pile.
 pub fn Layout.spare(self) -> List<Int> {
