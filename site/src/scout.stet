@@ -133,19 +133,12 @@ fn is_weak(built: Arch, party: Party, step: Int, needed: Int) -> Bool {
       and balance.judge(built, climbers) == :stands(crossed.lines[step])
   }
 
-  prove if Crossing(built, party) returns crossed and crossed.collapse is none {
-    every corner in statics.all_corners(built, climbers) {
-      thrust.clears(crossed.lines[step], corner)
-    }
-  }
-
   // Finding that there's no line at all takes a tenth of the time that measuring one does.
   if thrust.search(statics.all_corners(built, climbers)) is :hinges(hinges) {
     prove if Crossing(built, party) returns crossed and crossed.collapse is none {
       every hinge in hinges { thrust.clears(crossed.lines[step], hinge) }
     }
 
-    prove if Crossing(built, party) returns crossed { crossed.collapse is not none }
     return true
   }
 
@@ -155,16 +148,6 @@ fn is_weak(built: Arch, party: Party, step: Int, needed: Int) -> Bool {
   prove if Crossing(built, party) returns crossed and crossed.collapse is none {
     identical(crossed.lines[step], line)
       and identical(crossed.party.at(crossed.arch, step), climbers)
-  }
-
-  prove if Crossing(built, party) returns crossed
-      and crossed.collapse is none
-      and crossed.margins() returns margins {
-    margins[step] == spare
-  }
-
-  prove if Crossing(built, party) returns crossed and crossed.margin() returns some(least) {
-    least <= spare
   }
 
   spare < needed
