@@ -82,7 +82,11 @@ fn nearest_of(candidates: [Layout], place: Crevasse, from: Layout, least: Int) -
         some(it) => if order.word() < it.order.word() { it.margin } else { it.margin + 1 }
       }
 
-      if has_weak_step(place.build(order), place.party, needed, edit steps) { continue }
+      built = place.build(order)
+      if not place.fit(built).lands or has_weak_step(built, place.party, needed, edit steps) {
+        continue
+      }
+
       if place.cross(order)?.margin() is some(margin) and margin >= needed {
         best = Goal { order, count, margin }
       }
@@ -103,13 +107,13 @@ fn steps_to_try(place: Crevasse) -> List<Int> {
 // Crossing every arch would take minutes, but most are ruled out by a step that ruled out another.
 // So the one that does it goes to the front.
 fn has_weak_step(built: Arch, party: Party, needed: Int, edit steps: List<Int>) -> Bool {
+  require not built.blocks.is_empty()
   claim if result
       and Crossing(built, party) returns crossed
       and crossed.margin() returns some(margin) {
     margin < needed
   }
 
-  if built.blocks.is_empty() { return false }
   at = steps.find_where(step => is_weak(built, party, step, needed)) else return false
   step = steps.remove(at)
   steps.insert(0, step)

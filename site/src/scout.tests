@@ -95,3 +95,16 @@ test "at the large crevasses and past the map, no arch is ruled out that crossin
     expect (from, aim(number, from, stars)) == (from, aim_plainly(it, counted, stars))
   }
 }
+
+// The page relies on this, to give the next advice without searching again.
+test "from any arch that's on the way to a goal, a new search finds that same goal" {
+  set_time_limit(120s)
+  (number, word) = each((3, "FeCa"), (3, ""), (4, "hGDECBFa"), (4, "gAd"), (10, "cAGEBdH"))
+  it = crevasse_at(number)
+  (goal, count, margin) = aim(number, word, 1)
+  nearer = plain_changes.neighbors(word, it.pile.size).filter(
+    next => changes.is_on_the_way(it.layout_of(word), it.layout_of(next), it.layout_of(goal))
+  )
+  expect not nearer.is_empty()
+  for next in nearer { expect aim(number, next, 1) == (goal, count - 1, margin) }
+}
