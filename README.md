@@ -42,7 +42,7 @@ The brief leaves the rest open, and these were decided here.
 - A first or a better crossing is kept with its arch, flips included. A tie, a worse crossing or a collapse changes neither.
 - A score from an older journal has no arch until a crossing ties or beats it, and then has that crossing's arch and stars. A kept arch that was written by hand is read as a latest arch is, skipping whatever isn't a wedge or names one twice.
 - Best arch is one change like any other: it's saved, it calls the climbers back, and Undo reverses it. It sends nobody, and is disabled when no arch is kept or that arch is already laid.
-- The view pulls back to keep every block on the screen, and clear of the heading and the cards, until the arch falls. It holds still while a block is dragged in the picture, and makes room at the drop. On a phone on its side, the arch, both checks and the button to send stay in sight of every card.
+- The view pulls back to keep every block and a nudge's outline on the screen, and clear of the heading and the cards, until the arch falls. It holds still while a block is dragged in the picture, and makes room at the drop. On a phone on its side, the arch, both checks and the button to send stay in sight of every card.
 - A wedge that's still in hand when you go to another crevasse is left behind.
 - A saved journal may name any crevasse. A number below 1 opens the first, and so does going on from the largest number that there is.
 
@@ -56,6 +56,8 @@ The brief leaves the rest open, and these were decided here.
 - It ends when you close it, press Escape, send the climbers, leave the crevasse or reload, or when there are three stars here. An Escape that closes a dialog or a tooltip, or puts back a wedge that's in hand, does only that.
 - While a wedge in hand makes another arch in the picture, a nudge waits for the drop.
 - Nudge is disabled with three stars here, and while the climbers are walking or falling. Once a crossing is over, it calls them back.
+- The search runs in a worker, and following its advice takes no new one. If the worker can't be loaded, the page holds still while it searches.
+- The second click of a double click on its button is ignored, as it is on the button to send.
 
 ## Limits
 
@@ -65,6 +67,8 @@ The brief leaves the rest open, and these were decided here.
 - Blocks never slide or crush, however hard or aslant the line presses.
 - The journal is in local storage. A browser that's killed can lose the last minute, and two tabs that save within a few milliseconds can lose one change.
 - The snow to spare is searched for in whole millimeters, and can come out 3 or 4 mm short.
+- Any other change than the one advised may take a new search. On a desktop that's up to a second or two at the largest of the first 1,500 crevasses, and it hasn't been timed on a real phone.
+- A nudge goes by the stars that the route shows. If a score that was written by hand has more snow than its stars call for, a crossing with less can earn more stars and still not replace it.
 
 ## What's proved
 
@@ -90,6 +94,12 @@ These hold for every pile, order and party, whenever the calculation returns. Th
 - Recording a crossing keeps a first or a better one with its arch, its margin and its stars. It does the same for a tie with a score that has no arch, and changes nothing else. A worse crossing never replaces a better one, and a kept arch is lost only to a better one. That the page passes in the arch that was crossed, and writes scores in no other way, is only tested.
 - Whenever a crossing that stood is brought to its end, its margin is handed on to be recorded. That a crossing which is watched gets to that end is only tested.
 
+**Nudging**
+
+- No way from one arch to another takes fewer changes than are counted for it.
+- The arch that a search finds, sent, has the margin that it's said to, which is at least what was asked for. Of all the listed arches that have that much, none takes fewer changes, none that takes as few has more to spare, and none that ties comes earlier as a word. If any of them has that much, one is found. That the list has every arch that lands is only tested, as is that the page asks for the next star's margin and starts from the laid arch.
+- A change is advised unless the laid arch is the one that's aimed at, and it takes exactly one off the count. That there always is such a change is checked on every call, and that it's the first in the order above is only tested.
+
 **Saving**
 
 - Every control calls for the journal to be read again before it saves an arch. That it then changes the arch that was read is only tested.
@@ -113,8 +123,10 @@ site/src/plain.tests works out the same arches in a second way, in floating poin
 - **The snow to spare.** At each position on the map it's less than 3 mm below the model's best, and less than 1 mm above. A generated arch is allowed more below where its line runs almost along a joint, which magnifies the rounding. That never affects whether it stands.
 - **That there's a way across** each charted crevasse, and that a sample of the uncharted ones haven't changed under saved journals.
 - **The fold.** Each of those collapses opens at all four blamed corners and nowhere else, and no blamed joint turns back. The rope stays out of the blocks meanwhile. After that fold, the tumbling blocks and the swinging rope are just for show.
+- **What a nudge aims at.** Its list has every arch that lands in that model, on the map and at four crevasses past it. Its counts agree with trying every change between all arches of four wedges, and its aim with crossing every arch that's as near, from a few starts at each of crevasses 1 to 15. A new search from part of the way finds the aim that the page keeps.
+- **What a nudge says and saves.** After every event in a test, an arch that it aims at has to earn more stars here, and the arch that it speaks of has to be the one that's shown. Tests read back its words, marks and outline, end it in each way that there is, and change the arch and the stars under it from tabs that it does and doesn't hear. No real screen reader has been tried, and the real worker only by hand.
 - **Everything else that's drawn or said.** Tests read back the line, the blocks, the climbers, the chart and the hinges' marks, which are the only dots in a collapse. After every event in a test, the crossing that's shown has to be of the arch that's shown.
-- **What's in sight.** Generated arches are inside the view, and a few extreme ones are measured in Chromium on screens of several shapes. That the letters of a fallen arch are easy to read was judged by eye, and a test only checks that they're drawn over the line.
+- **What's in sight.** Generated arches are inside the view, and a few extreme ones are measured in Chromium on screens of several shapes. That the letters by a dashed line are easy to read was judged by eye, and tests only check that they're drawn over it.
 - **The scores that the page saves.** After every event in a test, a finished crossing has to be in the journal with its own crevasse's stars, unless a better one is. Tests end a crossing in each way that there is, and at crevasses 1 to 9 they send kept arches again and compare the scores.
 - **Clicking, dragging by mouse and by finger, the keys, Undo and saving.** After every event in a test, the arch that's shown has to be the one that's saved. The tests include random play against a model, two tabs at once, each control in a tab that slept, held keys, leaving with a wedge in hand, full storage, and journals that were written by hand. The fingers are Chromium's simulated ones, and not a real phone's.
 
@@ -125,10 +137,11 @@ It's all in site/src.
 | Part | Files |
 |-|-|
 | The rules | layout (the order of the wedges), arch (their shape), thrust (the search), statics (the checks), balance (one position), crossing (every position), crevasse (landing) and journal (scores and best arches) |
+| Finding a nudge | changes (counting them, with its proof in shortest), landings (the arches that land) and scout (the nearest that will do) |
 | The puzzles | charted and uncharted |
 | Where things are drawn | spot, walk and fall |
-| The state | game, plan (a drag that's under way) and attempt (a crossing that's being played) |
+| The state | game, plan (a drag that's under way), attempt (a crossing that's being played) and nudge |
 | The picture | scene, scenery, blocks, forces, wreck, party and climbers |
-| The controls | app, bench, panel, replay, tools, route, help and words |
+| The controls | app, bench, panel, nudging, replay, tools, route, help and words |
 
 The page uses Stet's look, sortable, undo, dialog, shortcuts, toasts, tooltips and icons. It leaves out extra/zoomable, since the view fits the arch by itself and a drag there moves a block.
