@@ -15,20 +15,23 @@ It's a web page of HTML and SVG, written in Stet, whose pages are experimental. 
 1. **Land the arch.** Click a wedge in the pile to add it. Click a block or its card to flip it, and drag it to move it. The angles have to add up to the far ledge's, and the arch has to end in the ring.
 2. **Send the climbers.** The orange line is the path by which weight presses through the blocks.
 3. **Look back.** Drag along the chart to replay the crossing. After a collapse, the four hinges are marked by red dots, and the line that came nearest to fitting is dashed.
-4. **Ask for a nudge,** if you're stuck. Nudge says how many changes your own arch is from a crossing, or from another star, and marks a wedge. Show me says the change and outlines the arch that it would make, and Do it makes it.
+4. **Swap the leader,** since it matters where the heaviest walks. Swap leader sends the first climber to the back of the rope, and the other two move up.
+5. **Ask for a nudge,** if you're stuck. Nudge says how many changes your own arch is from a crossing, or from another star, and marks a wedge. Show me says the change and outlines the arch that it would make, and Do it makes it.
 
-There are eight charted crevasses, and after them as many more as you like, each made from its number. At each, the browser keeps your latest arch, and your best score with the arch that earned it, which Best arch lays again. Tabs that are at the same crevasse share its arch. Undo goes back as far as your arrival at the crevasse, the last reload or another tab's change. `?` lists the keys, of which only Undo and Redo repeat when they're held.
+There are eight charted crevasses, and after them as many more as you like, each made from its number. At each, the browser keeps your latest arch and leader, and your best score with the arch and the leader that earned it, which Best arch brings back. Tabs that are at the same crevasse share its arch and its leader. Undo goes back as far as your arrival at the crevasse, the last reload or another tab's change. `?` lists the keys, of which only Undo and Redo repeat when they're held.
 
 ## The rules
 
 - **Each block is used at most once.**
 - **The arch stands only if the page finds a thrust line through every joint, at each tested position of the climbers.** A position is tested every 5 cm, from when all three are on the near ledge until all three are on the far one.
 - **A collapse is shown at the joints that the calculation blamed.**
-- **An arch that the page kept as best, sent again, earns exactly the score that's kept with it.** Every finished crossing is scored, by its own crevasse's guide.
+- **The same three climbers cross, each once, in the order that the heading and the picture show.**
+- **With the order that a crevasse starts with, every verdict and margin is what it was before leaders could be swapped.**
+- **An arch that the page kept as best, sent again, earns exactly the score that's kept with it.** So it's kept with its leader, whom Best arch puts in front. Every finished crossing is scored, by its own crevasse's guide.
 - **Only a better crossing replaces a best arch,** whatever is done in this tab or another.
-- **A tab that slept doesn't erase another's arch.** Each control changes the newest saved arch, as it would in a tab that was awake. So Clear, Hint and Best arch still replace that arch, and Undo brings it back.
+- **A tab that slept doesn't erase another's arch.** Each control changes the newest saved arch and leader, as it would in a tab that was awake. So Clear, Hint and Best arch still replace that arch, and Undo brings it back.
 - **A nudge's count is the true fewest.** Doing as it says that many times gives an arch that, sent, earns more stars here.
-- **A nudge never speaks of an earlier arch, score or crevasse.**
+- **A nudge never speaks of an earlier arch, leader, score or crevasse.**
 - **Until Do it, a nudge changes nothing that's saved.**
 
 The brief leaves the rest open, and these were decided here.
@@ -37,22 +40,30 @@ The brief leaves the rest open, and these were decided here.
 - An arch lands when its last face is parallel to the far ledge's, within 25 cm of it, and no block doubles back. The ledge is then cut or packed to meet it.
 - Many lines may fit. The one that's drawn keeps farthest from the joints' ends, to within 2 mm or so, and is drawn straight from one joint to the next.
 - A collapse folds at its four hinges, each opening all the time, until the fastest has turned by 20°. It stops sooner if a hinge would start to shut again, so a few folds are too slight to see, though their hinges are marked like any other.
-- Each crevasse has a guide's arch, which is known to stand. Any crossing earns a star. Two take two fifths of the snow that the guide's arch has to spare, and three take four fifths.
+- Each crevasse has a guide's arch, which is known to stand with the order that the crevasse starts with. Any crossing earns a star. Two take two fifths of the snow that the guide's arch has to spare in that order, and three take four fifths, whoever leads.
 - A hint keeps as much of the start of your arch as matches the guide's, and lays the guide's next wedge. It costs no stars.
-- A first or a better crossing is kept with its arch, flips included. A tie, a worse crossing or a collapse changes neither.
-- A score from an older journal has no arch until a crossing ties or beats it, and then has that crossing's arch and stars. A kept arch that was written by hand is read as a latest arch is, skipping whatever isn't a wedge or names one twice.
-- Best arch is one change like any other: it's saved, it calls the climbers back, and Undo reverses it. It sends nobody, and is disabled when no arch is kept or that arch is already laid.
+- A first or a better crossing is kept with its arch, flips included, and its leader. A crevasse has one score, whoever led. A tie, a worse crossing or a collapse changes none of that.
+- A score from an older journal has no arch until a crossing ties or beats it, and then has that crossing's arch, leader and stars. A kept arch that was written by hand is read as a latest arch is, skipping whatever isn't a wedge or names one twice.
+- Best arch is one change like any other: it's saved, it calls the climbers back, and Undo reverses it. It sends nobody, and is disabled when no arch is kept or that arch is already laid with its leader in front.
 - The view pulls back to keep every block and a nudge's outline on the screen, and clear of the heading and the cards, until the arch falls. It holds still while a block is dragged in the picture, and makes room at the drop. On a phone on its side, the arch, both checks and the button to send stay in sight of every card.
 - A wedge that's still in hand when you go to another crevasse is left behind.
 - A saved journal may name any crevasse. A number below 1 opens the first, and so does going on from the largest number that there is.
 
+### Leaders
+
+- A swap works at every crevasse, whether or not the arch lands. It's saved, it calls the climbers back, and Undo reverses it. Three swaps bring back the first order.
+- Each climber keeps their own weight, clothes and pack, and the rope keeps its length. The heading lists the weights with the leader first, and a screen reader hears it change.
+- Each crevasse starts with the yellow jacket in front, and so does every arch and best arch in an older journal.
+- Laying, moving, flipping and taking out wedges leave the leader alone, and so do Clear, Hint and Do it. So the hints lead to the guide's arch, which may earn fewer than three stars behind another leader.
+
 ### Nudges
 
-- A change is flipping one wedge, moving one to any place, taking one out, or adding one from the pile at any place, unflipped. An arch will do if, sent, it would earn more stars than the route shows here.
+- A change is flipping one wedge, moving one to any place, taking one out, or adding one from the pile at any place, unflipped. An arch will do if, sent behind the present leader, it would earn more stars than the route shows here. A swap isn't one of a nudge's changes.
 - A nudge aims at the arch that will do and takes the fewest changes. Of several, it takes the one with the most snow to spare, and then the first as a word, with all capitals before small letters.
 - Of the changes that bring that arch one nearer, it picks one for the wedge with the earliest letter. Adding or moving comes before flipping, taking out comes last, and of several places it picks the first from the near ledge.
 - Do it is one change like any other. If the laid arch will do already, the nudge says so and offers nothing more. Nudges cost no stars.
-- A nudge stays on, and starts again from its count whenever the arch or the stars here change, in any tab. In a tab that slept through such a change, its button does only that.
+- If no arch will do behind this leader, the nudge says to swap. The guide's arch always does behind the first.
+- A nudge stays on, and starts again from its count whenever the arch, the leader or the stars here change, in any tab. In a tab that slept through such a change, its button does only that.
 - It ends when you close it, press Escape, send the climbers, leave the crevasse or reload, or when there are three stars here. An Escape that closes a dialog or a tooltip, or puts back a wedge that's in hand, does only that.
 - While a wedge in hand makes another arch in the picture, a nudge waits for the drop.
 - Nudge is disabled with three stars here, and while the climbers are walking or falling. Once a crossing is over, it calls them back.
