@@ -2,6 +2,7 @@
 import ./arch { Arch, Pose, Wedge, whole }
 import ./crossing { Crossing, Party }
 import ./layout { Layout }
+import ./lineup { Leader }
 
 // The climbers can cut or pack the far ledge by this many millimeters, to meet the arch.
 pub const reach = 250
@@ -24,6 +25,24 @@ pub data Crevasse {
 
 // How the end of an arch lies against the far ledge. `bend` is in degrees and `gap` in millimeters.
 pub data Fit { bend: Int, gap: Int, is_square: Bool, is_near: Bool, lands: Bool }
+
+// The same puzzle, with another of its climbers in front.
+pub fn Crevasse.led_by(self, leader: Leader) -> Crevasse {
+  // Each has their own weight wherever they walk, and nothing else changes.
+  claim every place, climber in lineup.behind(leader) {
+    result.party.kilograms[place] == @party.kilograms[climber]
+  }
+
+  claim result.party.rope == @party.rope
+  claim identical(result, Crevasse { ..self, party: result.party })
+
+  // So with the first order, every verdict and margin is the puzzle's own.
+  claim if leader == 0 { identical(result, self) }
+
+  [first, second, third] = lineup.behind(leader)
+  kilograms = [@party.kilograms[first], @party.kilograms[second], @party.kilograms[third]]
+  Crevasse { ..self, party: Party { ..@party, kilograms } }
+}
 
 pub fn Crevasse.layout_of(self, word: Str) -> Layout { Layout.from_word(word, @pile.size) }
 

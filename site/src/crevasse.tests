@@ -34,3 +34,13 @@ test "an arch that meets the seat at a slant doesn't land, and can't be crossed"
 }
 
 expect not fit_of(with_seat(0.0, 0.0, 15), "").lands
+
+fn weights_behind(leader: Leader) -> [Int; 3] {
+  with_seat(0.0, 0.0, 0).led_by(leader).party.kilograms
+}
+
+test weights_behind {
+  0 => [70, 90, 80]
+  1 => [90, 80, 70]
+  2 => [80, 70, 90]
+}

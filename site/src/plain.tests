@@ -66,6 +66,17 @@ fn shape_of(it: Crevasse, word: Str) -> Shape {
   shape
 }
 
+// Each swap sends the leader to the back of the rope, and the other two move up.
+pub fn after_swaps(it: Crevasse, swaps: Int) -> Crevasse {
+  var swapped = copy it
+  for _ in 0..swaps {
+    [leader, second, third] = copy swapped.party.kilograms
+    swapped.party.kilograms = [second, third, leader]
+  }
+
+  swapped
+}
+
 // The climbers at each tested position, leaving out those who are still on the near ledge.
 fn positions(it: Crevasse, shape: Shape) -> List<List<Weight>> {
   (near, far) = (shape.faces[0].top.x, shape.faces[shape.weights.size].top.x)

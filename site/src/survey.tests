@@ -3,6 +3,7 @@ import ./arch { Wedge }
 import ./charted
 import ./crevasse { Crevasse }
 import ./crossing { Crossing, Party }
+import ./lineup { Leader }
 import ./plain
 import ./uncharted
 
@@ -126,4 +127,18 @@ test "at every charted crevasse, the model's arches land, and a sample stand or 
 
   expect 0 < stood <= standing_counts[index]
   if words.size == landing_counts[index] { expect stood == standing_counts[index] }
+}
+
+test "behind each of the other leaders too, a sample stand or fall as the model says" {
+  set_time_limit(120s)
+  it = each(charted.crevasses + [uncharted.make(9)])
+  words = plain.sample(plain.endings(it))
+  var leader = Leader(0)
+  for swaps in 1..=2 {
+    leader = lineup.after_swap(leader)
+    for word in words {
+      crossed = it.led_by(leader).cross(it.layout_of(word)) else panic("{word} doesn't land")
+      expect_as_modeled(plain.after_swaps(it, swaps), word, crossed)
+    }
+  }
 }
