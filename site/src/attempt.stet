@@ -15,7 +15,7 @@ pub var step = -walk.run_up
 pub var fall_seconds = 0.0
 pub var is_over = false
 
-// Any change to the arch ends the attempt.
+// Any change to the arch or the leader ends the attempt.
 live tried = if @latest_version == game.version { @latest } else { none }
 
 // The climbers are walking or falling.
@@ -34,8 +34,8 @@ pub live is_at_end = @crossing is some(it) and @step >= last_drawn_step(it)
 // The collapse, from the moment that the climbers reach it.
 pub live collapse = if @is_at_end { @crossing?.collapse } else { none }
 
-// Whatever is shown of a crossing is about the arch that's in the picture, and this crevasse's
-// party.
+// Whatever is shown of a crossing is about the arch that's in the picture, and this crevasse's party
+// in its present order.
 tested claim if @crossing is some(it) { it.arch == plan.built and it.party == game.crevasse.party }
 
 // Nothing is blamed before the climbers get to the position that has no line.

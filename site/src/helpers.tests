@@ -118,3 +118,22 @@ pub fn follow_nudge(tab: BrowserTab) -> (Text, Text) {
   tab.click("Do it")
   (said, drawn_word(tab))
 }
+
+// The weights as the heading lists them.
+pub fn weights(tab: BrowserTab) -> Text {
+  tab.texts(css(".loads")).join("").replace("Climbers of ", "").cut_text(" kg").0
+}
+
+// Each climber's jacket and the width of their pack, from the front of the rope to the back.
+pub fn on_the_rope(tab: BrowserTab) -> List<(Str, F64)> {
+  jackets: [Str] = ["yellow", "red", "green"]
+  [0, 1, 2]
+    .sorted_by(climber => -feet(tab, climber).x.round().to_int_clamped(-9999, 9999))
+    .map(climber => (jackets[climber], number_in(tab, css(".climber-{climber} .pack"), "width")))
+}
+
+// Sends the climbers, and returns what the page says at the end.
+pub fn outcome(tab: BrowserTab) -> Text {
+  for control in ["Send the climbers", "Skip to the end"] { tab.click(control) }
+  if tab.is_visible("It hinged open") { "It hinged open" } else { advice(tab) }
+}

@@ -1,15 +1,45 @@
-// What's kept between visits: the latest arch at each crevasse, and the best crossing of it.
+// What's kept between visits: the latest arch and leader at each crevasse, and its best crossing.
 import json { Json }
+import ./lineup { Leader }
 
 pub type Stars = Int where 1 <= it <= 3
 
-// `margin` is the millimeters that were to spare, and `arch` is the word for the arch that had
-// them. Older journals didn't keep that.
-pub data Score { margin: Int, stars: Stars, arch: Text? = none }
+// `margin` is the millimeters that were to spare, and `arch` is the word for the arch that had them
+// behind `leader`. Older journals didn't keep the arch, and in those climber 0 always led.
+pub data Score { margin: Int, stars: Stars, arch: Text? = none, leader: Leader = 0 }
 Score is Json
 
-pub data Journal { at: Int = 1, arches: Map<Int, Text> = Map(), scores: Map<Int, Score> = Map() }
+pub data Journal {
+  at: Int = 1,
+  arches: Map<Int, Text> = Map(),
+  leaders: Map<Int, Leader> = Map(),
+  scores: Map<Int, Score> = Map(),
+}
+
 pub Journal is Json
+
+pub fn Journal.leader_at(self, number: Int) -> Leader {
+  claim result == if @leaders.has(number) { @leaders[number] } else { 0 }
+
+  @leaders.get(number) else 0
+}
+
+// Keeps the latest arch and leader at a crevasse.
+pub fn Journal.keep(edit self, number: Int, word: Str, leader: Leader) {
+  claim @arches.get(number) == word and @leader_at(number) == leader
+
+  // No other crevasse's are touched, and no score is.
+  claim every other: Int {
+    other == number
+      or (@arches.get(other) == (old @arches).get(other)
+        and @leaders.get(other) == (old @leaders).get(other))
+  }
+
+  claim identical(self, Journal { ..old self, arches: @arches, leaders: @leaders })
+
+  @arches[number] = word
+  if leader == 0 { @leaders.swap_remove(number) } else { @leaders[number] = leader }
+}
 
 // The least margin that earns this many stars, where the guide's arch has a margin of `par`.
 pub fn margin_for(stars: Stars, par: Int) -> Int {
@@ -59,9 +89,9 @@ pub fn Journal.stops_after(self, last_charted: Int) -> List<Int> {
   (@scores.keys().filter(number => number > last_charted) + [next]).sorted()
 }
 
-pub fn Journal.record(edit self, number: Int, word: Str, margin: Int, par: Int) {
-  // A first or a better crossing is kept with its arch and the stars that it earned, and so is a
-  // tie with a score that has no arch. Nothing else changes.
+pub fn Journal.record(edit self, number: Int, word: Str, leader: Leader, margin: Int, par: Int) {
+  // A first or a better crossing is kept with its arch, its leader and the stars that it earned,
+  // and so is a tie with a score that has no arch. Nothing else changes.
   spec is_best = match (old @scores).get(number) {
     none => true
     some(best) => margin > best.margin or (margin == best.margin and best.arch is none)
@@ -70,6 +100,7 @@ pub fn Journal.record(edit self, number: Int, word: Str, margin: Int, par: Int) 
   claim if is_best {
     @scores.get(number) is some(kept)
       and kept.arch == word
+      and kept.leader == leader
       and kept.margin == margin
       and kept.stars == score(margin, par).stars
   } else {
@@ -98,5 +129,5 @@ pub fn Journal.record(edit self, number: Int, word: Str, margin: Int, par: Int) 
     if best.margin > margin or (best.margin == margin and best.arch is not none) { return }
   }
 
-  @scores[number] = Score { ..score(margin, par), arch: Text(word) }
+  @scores[number] = Score { ..score(margin, par), arch: Text(word), leader }
 }

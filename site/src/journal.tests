@@ -11,7 +11,7 @@ test "a first or a better crossing is kept with its arch, and a tie or a worse o
     ("CB", 29, Score { margin: 30, stars: 2, arch: "BC" }),
     ("cA", 31, Score { margin: 31, stars: 2, arch: "cA" }),
   ] {
-    journal.record(2, word, margin, 54)
+    journal.record(2, word, 0, margin, 54)
     expect journal.scores[2] == kept
   }
 }
@@ -19,8 +19,24 @@ test "a first or a better crossing is kept with its arch, and a tie or a worse o
 // These stars were written by hand, and aren't what the arch would earn if it were sent again.
 test "an old score gets an arch from a tie, along with the stars that the tie earned" {
   var journal = json.decode<Journal>(`{"scores":[[2,{"margin":28,"stars":3}]]}`)
-  journal.record(2, "BECDAF", 27, 54)
+  journal.record(2, "BECDAF", 0, 27, 54)
   expect journal.scores[2] == Score { margin: 28, stars: 3 }
-  journal.record(2, "BEDAFC", 28, 54)
+  journal.record(2, "BEDAFC", 0, 28, 54)
   expect journal.scores[2] == Score { margin: 28, stars: 2, arch: "BEDAFC" }
+}
+
+test "a crevasse has one score, which is kept with the leader who earned it" {
+  var journal = Journal {}
+  for (leader, margin, kept) in [(1, 37, 1), (2, 37, 1), (0, 36, 1), (2, 46, 2), (0, 54, 0)] {
+    journal.record(2, "FBCADE", leader, margin, 54)
+    expect journal.scores.size == 1 and journal.scores[2].leader == kept
+  }
+}
+
+test "in an older journal, the first climber leads and led everywhere" {
+  journal = json.decode<Journal>(
+    `{"at":2,"arches":[[2,"FB"]],"scores":[[2,{"margin":54,"stars":3,"arch":"FBCADE"}]]}`
+  )
+  expect journal.leader_at(2) == 0
+  expect journal.scores[2] == Score { margin: 54, stars: 3, arch: "FBCADE", leader: 0 }
 }

@@ -5,6 +5,7 @@ import ./changes { Change }
 import ./game
 import ./journal { Stars }
 import ./layout { Layout }
+import ./lineup { Leader }
 import ./plan
 import ./scout
 
@@ -27,7 +28,7 @@ task end_for_good {
 pub fn close() { @asked_at = none }
 
 // What the last search found, and what it was asked.
-data Finding { number: Int, star: Stars, from: Layout, goal: Layout }
+data Finding { number: Int, leader: Leader, star: Stars, from: Layout, goal: Layout }
 
 var latest: Finding? = none
 
@@ -35,6 +36,7 @@ var latest: Finding? = none
 live goal: Layout? = if @is_on
     and @latest is some(it)
     and it.number == game.number
+    and it.leader == game.leader
     and it.star == @next_star
     and changes.is_on_the_way(it.from, game.order, it.goal) {
   it.goal
@@ -55,14 +57,14 @@ task look {
   @shown_on = none
   if @goal is not none { return }
   star = @next_star else return
-  (number, place, from) = (game.number, game.crevasse, game.order)
+  (number, leader, place, from) = (game.number, game.leader, game.crevasse, game.order)
   least = journal.margin_for(star, game.par)
 
   // If the worker can't be loaded, the page holds still for the search, which is about a second.
   answer = await worker.run(() => scout.nearest(place, from, least))
   found = answer else scout.nearest(place, from, least)
   nearest = found else panic("the guide's arch will do")
-  @latest = Finding { number, star, from, goal: nearest.order }
+  @latest = Finding { number, leader, star, from, goal: nearest.order }
 }
 
 // In `wedge_in_hand`, the picture has an arch that isn't laid yet, which the nudge doesn't speak
@@ -105,7 +107,8 @@ pub live proposed = if @shown_on == @occasion and @goal is some(goal) {
 // The climbers are never out while there's a nudge.
 tested claim if @is_on { attempt.crossing is none and not attempt.is_under_way }
 
-// Whatever it says is about this crevasse, these stars and the arch that's in the picture.
+// Whatever it says is about this crevasse, this leader, these stars and the arch that's in the
+// picture.
 tested claim if @step is :will_do | :counted(_, _) | :shown(_) {
   plan.order == game.order
     and @goal is some(goal)

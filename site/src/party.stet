@@ -45,6 +45,7 @@ pub view Party() {
   <Climbers
     figures={@figures}
     party={game.crevasse.party}
+    leader={game.leader}
     trail={([@ground[0] - Spot { x: picket_distance }] + @trail).map(lying_on)}
     snow={@snow.map(lying_on)}
     is_cheering={attempt.is_at_end and attempt.collapse is none}

@@ -60,7 +60,7 @@ pub view Tools() {
       icon={icons.eraser}
       is_enabled={not game.order.chain.is_empty()}
     />
-    <button disabled={game.best is none or game.best == game.order} on.click={use(:best)}>
+    <button disabled={game.best is none or game.best == game.setup} on.click={use(:best)}>
       <Icon name={icons.trophy}/>"Best arch"
     </button>
     <button disabled={game.order == game.guide} on.click={use(:hint)}>
