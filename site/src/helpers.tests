@@ -1,6 +1,7 @@
 import json
 import test_tabs { BrowserTab, css, open_blank_tab, wait }
 import ./journal { Journal }
+import ./lineup { Leader }
 import ./spot { Spot }
 
 // The arch in the picture as a word, with a small letter for each block that's drawn flipped.
@@ -77,6 +78,12 @@ pub fn lay_from_another_tab(tab: BrowserTab, number: Int, word: Str) {
   var journal = saved(tab)
   journal.arches[number] = word
   tab.store(:local, "journal", json.encode(journal))
+}
+
+pub fn lead_from_another_tab(tab: BrowserTab, number: Int, leader: Leader, is_heard: Bool = true) {
+  var journal = saved(tab)
+  journal.leaders[number] = leader
+  tab.store(:local, "journal", json.encode(journal), is_heard: is_heard)
 }
 
 // The numbers in an element's CSS transform, which begins with a `translate`.

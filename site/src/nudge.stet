@@ -27,22 +27,26 @@ task end_for_good {
 
 pub fn close() { @asked_at = none }
 
-// What the last search found, and what it was asked.
-data Finding { number: Int, leader: Leader, star: Stars, from: Layout, goal: Layout }
+// What the last search found, and what it was asked. The stars go by the first order, so behind
+// another leader there may be no goal.
+data Finding { number: Int, leader: Leader, star: Stars, from: Layout, goal: Layout? }
 
 var latest: Finding? = none
 
-// A goal stays the nearest all the way to it, so following the advice takes no new search.
-live goal: Layout? = if @is_on
+// A goal stays the nearest all the way to it, so following the advice takes no new search. If there
+// was none, there's none from any other arch either.
+live finding: Finding? = if @is_on
     and @latest is some(it)
     and it.number == game.number
     and it.leader == game.leader
     and it.star == @next_star
-    and changes.is_on_the_way(it.from, game.order, it.goal) {
-  it.goal
+    and (it.goal.map(goal => changes.is_on_the_way(it.from, game.order, goal)) else true) {
+  it
 } else {
   none
 }
+
+live goal: Layout? = @finding?.goal
 
 // The nudge starts again whenever this changes.
 live occasion = (game.version, game.stars_here)
@@ -55,7 +59,7 @@ task look {
   restart on @occasion
 
   @shown_on = none
-  if @goal is not none { return }
+  if @finding is not none { return }
   star = @next_star else return
   (number, leader, place, from) = (game.number, game.leader, game.crevasse, game.order)
   least = journal.margin_for(star, game.par)
@@ -63,8 +67,8 @@ task look {
   // If the worker can't be loaded, the page holds still for the search, which is about a second.
   answer = await worker.run(() => scout.nearest(place, from, least))
   found = answer else scout.nearest(place, from, least)
-  nearest = found else panic("the guide's arch will do")
-  @latest = Finding { number, leader, star, from, goal: nearest.order }
+  if found is none and leader == 0 { panic("the guide's arch will do") }
+  @latest = Finding { number, leader, star, from, goal: found?.order }
 }
 
 // In `wedge_in_hand`, the picture has an arch that isn't laid yet, which the nudge doesn't speak
@@ -73,6 +77,7 @@ pub type Step =
   | off
   | looking
   | wedge_in_hand
+  | needs_swap
   | will_do
   | counted(count: Int, change: Change)
   | shown(change: Change)
@@ -87,6 +92,8 @@ pub live step: Step = if not @is_on {
     some(change) if @shown_on == @occasion => :shown(change)
     some(change) => :counted(changes.fewest(game.order, goal), change)
   }
+} else if @finding is not none {
+  :needs_swap
 } else {
   :looking
 }

@@ -2,7 +2,8 @@
 import json
 import test_tabs { BrowserTab, becomes_true, css, open_tab, wait }
 import ./helpers {
-  ask_for_nudge, drawn_word, follow_nudge, nudge_answer, nudge_says, open_at, saved, travel,
+  ask_for_nudge, drawn_word, follow_nudge, lead_from_another_tab, nudge_answer, nudge_says,
+  on_route, open_at, open_journal, outcome, saved, travel, weights,
 }
 import ./journal { Score }
 
@@ -155,4 +156,44 @@ test "a nudge can be followed when nothing can be saved" {
   tab.set_storage_full(true)
   _ = ask_for_nudge(tab)
   for word in ["FeCaB", "FeCaBD"] { expect follow_nudge(tab).1 == word }
+}
+
+// BCEFAD stands behind the first climber, and falls behind the second.
+test "a nudge starts again when the leader changes, and mends the arch for that leader" {
+  tab = open_at(2, "BCEFAD")
+  expect ask_for_nudge(tab) == "This arch will do. Send the climbers."
+  lead_from_another_tab(tab, 2, 1)
+  expect nudge_answer(tab) == "1 change from a crossing"
+  _ = follow_nudge(tab)
+  expect weights(tab) == "90, 80 and 70" and outcome(tab).starts_with("At its tightest")
+}
+
+test "in a tab that slept through a change of the leader, Do it changes nothing" {
+  tab = ready_to_do_it()
+  lead_from_another_tab(tab, 2, 1, is_heard: false)
+  before = tab.stored(:local, "journal")
+  tab.click("Do it")
+  expect (drawn_word(tab), weights(tab)) == ("FEADCB", "90, 80 and 70")
+  expect nudge_answer(tab).ends_with("from a crossing") and tab.stored(:local, "journal") == before
+}
+
+test "if no arch will do behind this leader, a nudge says to swap, and goes on after that" {
+  set_time_limit(120s)
+  needs_swap = "No arch will do until you swap the leader."
+  tab = open_journal(`{"at":6239,"arches":[[6239,"FgCAHE"]],"leaders":[[6239,1]]}`)
+  expect outcome(tab).ends_with("Another star takes 31 mm.")
+  expect ask_for_nudge(tab) == needs_swap and drawn_marks(tab) == 0
+  expect tab.attribute("Nudge", "aria-disabled") == "true"
+
+  // It takes no new search to know that of another arch.
+  for control in ["Flip F", "Undo"] {
+    tab.click(control)
+    tab.press("n")
+    expect nudge_says(tab) == needs_swap
+  }
+
+  lead_from_another_tab(tab, 6239, 0)
+  expect nudge_answer(tab) == "This arch will do. Send the climbers."
+  _ = outcome(tab)
+  expect on_route(tab, 6239) == (3, "38 mm")
 }

@@ -11,7 +11,7 @@ pub view NudgeButton() {
   <button
     id="nudge"
     disabled={not nudge.is_allowed}
-    aria-disabled={nudge.step is :looking | :wedge_in_hand | :will_do}
+    aria-disabled={nudge.step is :looking | :wedge_in_hand | :needs_swap | :will_do}
     on.click={if event.click_count < 2 { nudge.press() }}
     on.keydown.enter={if event.repeat { event.prevent_default() }}
   >
@@ -27,6 +27,7 @@ live said: Text = match nudge.step {
   :off => ""
   :looking => "Looking for the nearest arch…"
   :wedge_in_hand => "Waiting for you to put the wedge down…"
+  :needs_swap => "No arch will do until you swap the leader."
   :will_do => "This arch will do. Send the climbers."
   :counted(count, _) => words.changes_left(count, game.stars_here)
   :shown(change) => words.change(change, game.order)

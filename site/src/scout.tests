@@ -2,6 +2,7 @@ import random { Rng }
 import ./charted
 import ./journal { Stars }
 import ./layout { Placed }
+import ./lineup { Leader }
 import ./plain
 import ./plain_changes
 import ./uncharted
@@ -48,8 +49,7 @@ fn any_word(edit rng: Rng, it: Crevasse) -> Text {
 }
 
 // Crosses every arch that takes no changes, then every one that takes one, and so on.
-fn aim_plainly(it: Crevasse, counted: [(Text, Int)], stars: Int) -> (Text, Int, Int) {
-  par = par_of(it)
+fn aim_plainly(it: Crevasse, par: Int, counted: [(Text, Int)], stars: Int) -> (Text, Int, Int) {
   for count in 0..99 {
     var will_do = List<(Int, Text)>()
     for (word, takes) in counted {
@@ -79,7 +79,7 @@ test "at the small crevasses, the aim is the one that trying every change and cr
   counts = plain_changes.counts_from(from, it.pile.size)
   counted = landed(it).map(word => (word, counts[word]))
   for stars in [Stars(1), 2, 3] {
-    expect aim(number, from, stars) == aim_plainly(it, counted, stars)
+    expect aim(number, from, stars) == aim_plainly(it, par_of(it), counted, stars)
   }
 }
 
@@ -92,8 +92,34 @@ test "at the large crevasses and past the map, no arch is ruled out that crossin
   for stars in [Stars(1), 2, 3] {
     from = if stars == 2 { words[rng.below(words.size)] } else { any_word(edit rng, it) }
     counted = words.map(word => (word, changes.fewest(it.layout_of(from), it.layout_of(word))))
-    expect (from, aim(number, from, stars)) == (from, aim_plainly(it, counted, stars))
+    expect (from, aim(number, from, stars)) == (from, aim_plainly(it, par_of(it), counted, stars))
   }
+}
+
+test "behind another leader, the aim is the one that crossing every arch in that order finds" {
+  set_time_limit(120s)
+  (number, leader) = (each(2, 3, 4, 7, 9), each(Leader(1), 2))
+  it = crevasse_at(number)
+  (led, par) = (it.led_by(leader), par_of(it))
+  words = landed(it)
+  var rng = random.new(number)
+  for stars in [Stars(1), 2, 3] {
+    from = it.layout_of(words[rng.below(words.size)])
+    counted = words.map(word => (word, changes.fewest(from, it.layout_of(word))))
+    goal = nearest(led, from, journal.margin_for(stars, par)) else panic("none")
+    expect (goal.order.word(), goal.count, goal.margin)
+      == aim_plainly(plain.after_swaps(it, leader), par, counted, stars)
+  }
+}
+
+// The guide's arch has 38 mm there in the first order, so three stars take 31 mm.
+test "at crevasse 6239, no arch earns three stars behind the second climber" {
+  set_time_limit(120s)
+  it = crevasse_at(6239)
+  led = it.led_by(1)
+  expect par_of(it) == 38
+    and landed(it).filter_map(word => margin_of(led, word)).max() is some(16..=30)
+  expect nearest(led, it.layout_of(""), 31) is none
 }
 
 // The page relies on this, to give the next advice without searching again.
