@@ -43,13 +43,15 @@ body { background: var(--night); color: var(--ink) }
 
 /* The scenery spills out of the stage, and the header and the bench are drawn over it. */
 .stage { position: relative }
-.game > header { z-index: 1; display: flex; gap: 1rem; align-items: start; justify-content: space-between; padding: 1rem 1.5rem 0; pointer-events: none }
+.game > header { position: relative; z-index: 1; display: grid; grid-template: "title tools" auto "title swap" 1fr / auto max-content; gap: 0.35rem 1rem; align-items: start; justify-content: space-between; padding: 1rem 1.5rem 0; pointer-events: none }
 .game > header > * { pointer-events: auto }
-.game > header hgroup { display: grid; gap: 0.1rem; text-shadow: 0 1px 3px var(--zenith), 0 0 12px var(--zenith) }
+.game > header hgroup { grid-area: title; display: grid; gap: 0.1rem; text-shadow: 0 1px 3px var(--zenith), 0 0 12px var(--zenith) }
 .game > header h1 { font: 600 0.72rem var(--font-sans); letter-spacing: 0.18em; text-transform: uppercase; color: var(--amber) }
 .game > header h2 { font: 600 1.9rem/1.15 var(--font-heading); color: var(--ink) }
 .game > header p { margin: 0; color: var(--ink) }
 .game > header .loads { font-size: 0.8rem }
+.tools { grid-area: tools }
+.swap { grid-area: swap; justify-self: end }
 .count { opacity: 0.6 }
 
 @media (min-width: 900px) {
@@ -59,11 +61,14 @@ body { background: var(--night); color: var(--ink) }
 .dock { z-index: 1; display: grid; grid-template-columns: minmax(0, 1fr) 21rem; gap: 1.25rem; padding: 0.9rem 1.5rem 1rem; background: rgb(11 21 48 / 0.9); border-top: 1px solid var(--edge) }
 
 @media (max-width: 899px) {
-  .game > header { flex-wrap: wrap; gap: 0.5rem; padding: 0.75rem 0.9rem 0 }
+  .game > header { grid-template: "title" "tools" / minmax(0, 1fr); gap: 0.5rem; padding: 0.75rem 0.9rem 0 }
+  /* Swap leader is in the corner beside the crevasse's name, where it takes no height. */
+  .game { --swap-room: 3.7rem }
+  .swap { grid-area: title }
   /* The picture gives up the room that a nudge takes, so that nothing is pushed off the screen. */
   .game { grid-template-rows: auto minmax(calc(min(50vw, 70dvh) - var(--nudge-room, 0px)), 1fr) auto }
   .game:has(.nudge.on) { --nudge-room: 2.15rem }
-  .game > header h2 { font-size: 1.45rem }
+  .game > header h2 { margin-right: var(--swap-room); font-size: 1.45rem }
   .game > header p { font-size: 0.8rem }
   .game > header .loads { font-size: 0.72rem }
   .dock { grid-template-columns: minmax(0, 1fr); gap: 0.6rem; padding: 0.6rem 0.9rem 0.7rem }
@@ -75,21 +80,27 @@ dialog header { display: flex; align-items: center; justify-content: space-betwe
 dialog header h2 { margin: 0; font: 600 1.6rem var(--font-heading) }
 .toasts { --toasts-inset: 4rem 1rem auto auto }
 
+@media (min-width: 900px) {
+  .toasts { --toasts-inset: 7.2rem 1rem auto auto }
+}
+
 /* On a phone on its side nothing scrolls: the panel is beside the picture, and the cards are below. */
 @media (max-height: 540px) and (orientation: landscape) {
-  .game { --heading-overlap: 0px; grid-template: "head head" auto "stage panel" minmax(0, 1fr) "bench bench" auto / minmax(0, 1fr) clamp(14rem, 32vw, 19rem); height: 100dvh }
-  .game > header { grid-area: head; flex-wrap: nowrap; gap: 0.5rem; padding: 0.3rem 0.6rem }
+  .game { --heading-overlap: 0px; --swap-room: 4rem; grid-template: "head head" auto "stage panel" minmax(0, 1fr) "bench bench" auto / minmax(0, 1fr) clamp(14rem, 32vw, 19rem); height: 100dvh }
+  .game > header { grid-area: head; display: flex; gap: 0.5rem; padding: 0.3rem 0.6rem }
   .game > header hgroup { display: flex; flex-wrap: wrap; gap: 0 0.6rem; align-items: baseline; line-height: 1.25 }
   .game > header h1 { position: absolute; clip-path: inset(50%) }
-  .game > header h2 { font-size: 1.05rem }
+  .game > header h2 { margin-right: 0; font-size: 1.05rem }
   .game > header p, .game > header .loads { font-size: 0.7rem; line-height: inherit }
   .game > header .tools button { height: 2.1rem; min-height: 0 }
-  .stage { grid-area: stage }
+  /* Swap leader is under the heading, and the arch keeps to the right of it. */
+  .swap { position: absolute; top: 100%; left: 0.6rem }
+  .stage { grid-area: stage; margin-left: var(--swap-room) }
   .dock { display: contents }
   .bench, .panel { z-index: 1; padding: 0.4rem 0.6rem; background: var(--night) }
   .bench { grid-area: bench }
   .panel { grid-area: panel; border-top-left-radius: var(--radius) }
-  .toasts { --toasts-inset: 0.3rem auto auto 0.6rem }
+  .toasts { --toasts-inset: 0.3rem auto auto 4.3rem }
 }
 
 @media (max-height: 540px) and (orientation: landscape) and (max-width: 639px) {

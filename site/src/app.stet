@@ -17,9 +17,10 @@ view Page() {
         <h1>"Arch of Snow Blocks"</h1>
         <h2><span class="count">"{game.number}"</span>" {game.crevasse.name}"</h2>
         <p>{game.crevasse.story}</p>
-        <p class="loads">{words.loads(game.crevasse)}</p>
+        <p class="loads" role="status">{words.loads(game.crevasse)}</p>
       </hgroup>
       <tools.Tools/>
+      <tools.SwapButton/>
     </header>
     <div class="stage"><Scene/></div>
     <div class="dock"><Bench/><Panel/></div>

@@ -34,8 +34,8 @@ pub live is_at_end = @crossing is some(it) and @step >= last_drawn_step(it)
 // The collapse, from the moment that the climbers reach it.
 pub live collapse = if @is_at_end { @crossing?.collapse } else { none }
 
-// Whatever is shown of a crossing is about the arch that's in the picture, and this crevasse's party
-// in its present order.
+// Whatever is shown of a crossing is about the arch that's in the picture, and this crevasse's
+// party in its present order.
 tested claim if @crossing is some(it) { it.arch == plan.built and it.party == game.crevasse.party }
 
 // Nothing is blamed before the climbers get to the position that has no line.

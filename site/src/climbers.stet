@@ -8,11 +8,21 @@ const hip = Spot { y: -48.0 }
 
 // `figures` and `party` have the leader first. The last climber's rope runs back over `trail` to a
 // picket, which is at the trail's first spot. `snow` has the corners along the top of the arch.
-pub view Climbers(figures: [Figure], party: Party, leader: Leader, trail: [Spot], snow: [Spot], is_cheering: Bool) {
+pub view Climbers(
+  figures: [Figure],
+  party: Party,
+  leader: Leader,
+  trail: [Spot],
+  snow: [Spot],
+  is_cheering: Bool,
+) {
   <path class="rope" d={rope(figures, trail, snow)}/>
   <path class="picket" d="M {trail[0].pair()} l -5 -20"/>
   for i, figure in figures key i {
-    <g class="climber climber-{lineup.behind(leader)[i]}" transform="translate({figure.feet.pair()})">
+    <g
+      class="climber climber-{lineup.behind(leader)[i]}"
+      transform="translate({figure.feet.pair()})"
+    >
       <g class.turned={figure.faces_back}>
         <Climber figure={figure} kilograms={party.kilograms[i]} is_cheering={is_cheering}/>
       </g>

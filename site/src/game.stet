@@ -134,6 +134,7 @@ pub fn put(id: Int, position: Int) { change(it => it.order.put(id, position)) }
 pub fn take_out(id: Int) { change(it => it.order.take_out(id)) }
 pub fn clear() { change(it => it.order.clear()) }
 pub fn make(advised: Change) { change(it => it.order = advised.made_to(it.order)) }
+pub fn swap_leader() { change(it => it.leader = lineup.after_swap(it.leader)) }
 
 pub fn lay_best() {
   change(it => if @best is some(kept) { it = copy kept })

@@ -33,6 +33,13 @@ pub view Help(children: view(), on.close) {
         "and too sharp where one is underneath. The more snow there is to spare, the more stars you get."
       </li>
       <li>
+        <b>"Choose who leads. "</b>
+        "Where the heaviest walks matters, so an arch that falls may stand with somebody else in front. "
+        "Swap leader sends the leader to the back of the rope, and the other two move up. The stars "
+        "take the same snow whoever leads. Hints and nudges leave the leader alone, and Best arch "
+        "brings back the one who earned it."
+      </li>
+      <li>
         <b>"Ask for a nudge. "</b>
         "Nudge says how many changes your own arch is from a crossing, or from another star, and marks "
         "a wedge. A change is flipping, moving, adding or taking out one wedge. Show me says the change "

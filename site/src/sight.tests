@@ -1,6 +1,6 @@
 // What has to be in sight, on screens of several shapes.
 import test_tabs { BoundingBox, BrowserTab, css, open_blank_tab, wait }
-import ./helpers { drawn_word, lay_from_another_tab, open_journal }
+import ./helpers { drawn_word, lay_from_another_tab, open_journal, weights }
 
 with test_tabs
 
@@ -20,8 +20,8 @@ fn Screen.shows(self, box: BoundingBox) -> Bool {
 
 fn expect_in_the_clear(tab: BrowserTab, screen: Screen, count: Int) {
   blocks = tab.bounding_boxes(css(".world .block"))
-  covers = tab.bounding_boxes(css("hgroup, .tools, .bench, .panel"))
-  expect blocks.size == count and covers.size == 4
+  covers = tab.bounding_boxes(css("hgroup, .tools, .swap, .bench, .panel"))
+  expect blocks.size == count and covers.size == 5
   for box in blocks {
     expect screen.shows(box) and not covers.any(it => it.overlaps(box))
   }
@@ -128,7 +128,7 @@ test "on a phone, the arch, its outline, the checks, the cards and a nudge are i
 }
 
 fn expect_outline_in_the_clear(tab: BrowserTab, screen: Screen) {
-  covers = tab.bounding_boxes(css("hgroup, .tools, .bench, .panel"))
+  covers = tab.bounding_boxes(css("hgroup, .tools, .swap, .bench, .panel"))
   for box in tab.bounding_boxes(css(".proposal polygon")) {
     expect screen.shows(box) and not covers.any(it => it.overlaps(box))
   }
@@ -164,4 +164,28 @@ test "on a phone, Nudge fits beside both of a finished crossing's buttons" {
   for key in ["s", "s"] { tab.press(key) }
   expect_apart(tab, screen, ".buttons button", 3)
   expect not tab.overflows_horizontally(css(".buttons, .buttons button"))
+}
+
+test "on a phone, Swap leader is in sight with the weights, the arch, the checks and the button" {
+  set_time_limit(120s)
+  screen = each(phones)
+  tab = open_phone(screen, `{"at":8,"arches":[[8,"IdFaEBHCG"]]}`)
+  for listed in ["90, 80 and 70", "80, 70 and 90", "70, 90 and 80"] {
+    tab.tap("Swap leader")
+    wait(1s)
+    expect weights(tab) == listed
+    expect_apart(tab, screen, ".swap, .loads, h2, .tools, .checks > div, .buttons button", 8)
+    expect_in_the_clear(tab, screen, 9)
+  }
+
+  expect not tab.overflows_horizontally(css("html, .swap"))
+}
+
+test "Swap leader isn't under the toast that a hint shows" {
+  set_time_limit(120s)
+  screen = each(phones + [Screen { width: 1280, height: 800 }])
+  tab = open_on(screen, 8, "AB")
+  tab.press("h")
+  wait(1s)
+  expect_apart(tab, screen, ".swap, .toast", 2)
 }

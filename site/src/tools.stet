@@ -8,7 +8,7 @@ import ./nudge
 import ./panel
 import ./route { Route }
 
-type Tool = undo | redo | clear | best | hint | nudge | send | route | help
+type Tool = undo | redo | clear | best | hint | nudge | swap | send | route | help
 
 const commands: List<Command<Tool>> = [
   Command { id: :send, label: "Send the climbers, or go on", keys: "s" },
@@ -16,6 +16,7 @@ const commands: List<Command<Tool>> = [
   Command { id: :redo, label: "Redo", keys: "mod+shift+z" },
   Command { id: :hint, label: "Hint", keys: "h" },
   Command { id: :nudge, label: "Nudge, or take its next step", keys: "n" },
+  Command { id: :swap, label: "Swap leader", keys: "l" },
   Command { id: :route, label: "Route", keys: "r" },
   Command { id: :help, label: "How to play", keys: "?" },
 ]
@@ -39,6 +40,7 @@ fn use(tool: Tool) {
     :best => game.lay_best()
     :hint => give_hint()
     :nudge => nudge.press()
+    :swap => game.swap_leader()
     :send => panel.do_next()
     :route | :help => @open = tool
   }
@@ -69,6 +71,11 @@ pub view Tools() {
     <button on.click={use(:route)}><Icon name={icons.map}/>"Route"</button>
     <Button tool={:help} label="How to play" icon={icons.circle_question_mark}/>
   </nav>
+}
+
+// The row of tools is full on a phone, so style.css finds this a place of its own.
+pub view SwapButton() {
+  <button class="swap" on.click={use(:swap)}><Icon name={icons.users}/>"Swap leader"</button>
 }
 
 view Button(tool: Tool, label: Str, icon: icons.Drawing, is_enabled: Bool = true) {
