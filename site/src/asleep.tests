@@ -1,8 +1,9 @@
 // A tab that slept, and so didn't hear what another tab saved.
 import json
 import test_tabs { BrowserTab, wait }
-import ./helpers { block, drawn_word, open_journal, saved, travel }
+import ./helpers { block, drawn_word, lead_from_another_tab, open_journal, saved, travel, weights }
 import ./journal { Journal, Score }
+import ./lineup { Leader }
 
 with test_tabs
 
@@ -14,7 +15,7 @@ fn sleeper() -> BrowserTab {
   tab
 }
 
-// `leaves` is what the control makes of the other tab's arch, which is bADC.
+// `leaves` is what the control makes of the other tab's arch, which is bADC behind climber 1.
 table Control      | leaves: Str {
   add              | "bADCE"
   flip_card        | "bADc"
@@ -32,6 +33,7 @@ table Control      | leaves: Str {
   clear            | ""
   hint             | "C"
   best             | "EBCDA"
+  swap             | "bADC"
   stay             | "bADC"
   leave_and_return | "bADC"
 }
@@ -57,6 +59,7 @@ fn use(tab: BrowserTab, control: Control) {
     :clear => tab.click("Clear the arch")
     :hint => tab.click("Hint")
     :best => tab.click("Best arch")
+    :swap => tab.click("Swap leader")
     :stay => travel(tab, 1)
     :leave_and_return => for number in [2, 1] { travel(tab, number) }
   }
@@ -68,12 +71,19 @@ test "each control of a tab that slept acts on the other tab's arch, and Undo br
   tab = sleeper()
   others = Journal {
     arches: Map.of([(1, Text("bADC")), (2, Text("FB"))], it => it),
+    leaders: Map.of([1], at => (at, Leader(1))),
     scores: Map.of([1], at => (at, Score { margin: 132, stars: 3, arch: "EBCDA" })),
   }
 
   tab.store(:local, "journal", json.encode(others), is_heard: false)
   use(tab, control)
   expect drawn_word(tab) == control.leaves and saved(tab).arches[1] == control.leaves
+  expect weights(tab) == match control {
+    :best => "70, 90 and 80"
+    :swap => "80, 70 and 90"
+    else => "90, 80 and 70"
+  }
+
   expect tab.is_disabled("Redo")
   tab.press("ctrl+z")
   expect saved(tab) == others and tab.is_disabled("Undo")
@@ -115,4 +125,20 @@ test "a tab that slept keeps the arch that it crossed, but only if that beats th
   tab.click("Skip to the end")
   expect saved(tab).scores[1] == Score { margin: max(margin, 132), stars: 3, arch: Text(kept) }
   expect drawn_word(tab) == "AB" and saved(tab).arches == others.arches
+}
+
+test "Undo in a tab that slept doesn't erase another's swap" {
+  tab = sleeper()
+  lead_from_another_tab(tab, 1, 2, is_heard: false)
+  tab.click("Undo")
+  expect (drawn_word(tab), weights(tab)) == ("CDA", "80, 70 and 90")
+}
+
+test "a tab that slept through a swap scores its crossing with the leader who made it" {
+  tab = open_journal(`{"at":2,"arches":[[2,"FDACEB"]],"leaders":[[2,1]]}`)
+  tab.click("Send the climbers")
+  lead_from_another_tab(tab, 2, 2, is_heard: false)
+  tab.click("Skip to the end")
+  expect saved(tab).scores[2] == Score { margin: 6, stars: 1, arch: "FDACEB", leader: 1 }
+  expect weights(tab) == "80, 70 and 90" and tab.is_visible("Send the climbers")
 }

@@ -71,7 +71,7 @@ test "as an arch folds, the rope lies on its blocks and doesn't cut through them
 
 test "in a sample of the collapses at each crevasse, the rope never cuts through a block" {
   set_time_limit(120s)
-  it = each(charted.crevasses[1..])
+  it = each(charted.crevasses[1..]).led_by(each(0..3))
   for word in plain.sample(plain.endings(it)) {
     crossed = it.cross(it.layout_of(word)) else panic("{word} doesn't land")
     hinges = crossed.collapse?.hinges else continue

@@ -105,7 +105,7 @@ test "a fold that has room isn't cut short" {
 // slow/every-arch.sh folds the rest.
 test "a sample of the collapses at each crevasse open at every hinge, and never overlap" {
   set_time_limit(120s)
-  it = each(charted.crevasses[1..] + [9, 10].map(uncharted.make))
+  it = each(charted.crevasses[1..] + [9, 10].map(uncharted.make)).led_by(each(0..3))
   for word in plain.sample(plain.endings(it)) {
     crossing = it.cross(it.layout_of(word)) else panic("{word} doesn't land")
     if crossing.collapse is some(collapse) { expect_true_fold(crossing.arch, collapse.hinges) }

@@ -1,5 +1,5 @@
 import test_tabs { BrowserTab, css, open_blank_tab, open_tab, wait }
-import ./helpers { block, cross, drawn_word }
+import ./helpers { block, cross, drawn_word, weights }
 
 with test_tabs
 
@@ -68,4 +68,13 @@ test "however a wedge is held and the crevasse is left, the next one's arch is a
   // The next drag works as usual.
   tab.drag("Flip F", "Flip B")
   expect drawn_word(tab) == "BFCa"
+}
+
+test "a swap leaves a wedge in hand, and putting that down leaves the leader" {
+  tab = open_tab("/")
+  tab.press_in("Move wedge C", "space")
+  for key in ["right", "l", "space"] { tab.press(key) }
+  expect (drawn_word(tab), weights(tab)) == ("DCA", "90, 80 and 70")
+  tab.click("Undo")
+  expect (drawn_word(tab), weights(tab)) == ("CDA", "90, 80 and 70")
 }

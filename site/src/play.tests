@@ -1,7 +1,10 @@
-// Plays the page beside a model in which an arch is just a word.
+// Plays the page beside a model in which an arch is just a word, and a leader is a count of swaps.
 import random { Rng }
 import test_tabs { BrowserTab, open_tab }
-import ./helpers { drawn_word, lay_from_another_tab, pile, saved, travel }
+import ./helpers {
+  drawn_word, lay_from_another_tab, lead_from_another_tab, pile, saved, travel, weights,
+}
+import ./lineup { Leader }
 
 with test_tabs
 
@@ -17,11 +20,13 @@ type Step =
   | stay
   | cross(Int)
   | best
+  | swap
+  | other_swaps(is_here: Bool)
   | other_tab(is_here: Bool, word: Text)
 
 // Both crevasses have wedges A to E.
 fn any_step(edit rng: Rng) -> Step {
-  match rng.below(32) {
+  match rng.below(38) {
     0..=6 => :click(rng.below(5))
     7..=9 => :take_out(rng.below(5))
     10..=11 => :hint
@@ -33,19 +38,22 @@ fn any_step(edit rng: Rng) -> Step {
     20..=21 => :stay
     22..=25 => :cross(rng.below(4))
     26..=28 => :best
+    29..=32 => :swap
+    33..=34 => :other_swaps(rng.chance(0.5))
     else => :other_tab(rng.chance(0.5), ["", "EbA", "DCBAE"][rng.below(3)])
   }
 }
 
 // The first crevasse and the third, whose guide has flipped wedges.
-// `ways` has arches that land, each with its margin if it stands.
+// `ways` has arches that land, each with its margin behind each leader, if it stands.
 data Place {
   number: Int,
   wedges: Text,
   guide: Text,
   word: Text,
-  ways: List<(Text, Int?)>,
-  best: (Text, Int)? = none,
+  swaps: Int = 0,
+  ways: List<(Text, [Int?; 3])>,
+  best: (Text, Int, Int)? = none,
 }
 
 fn hinted(place: Place) -> Text {
@@ -59,7 +67,7 @@ fn hinted(place: Place) -> Text {
 }
 
 // This runs in Chromium, where a few long sessions cost much less than many short ones.
-test "whatever the player does, the picture, the pile and the best arches are the model's" {
+test "whatever the player does, the picture, the pile, the leader and the best arches are the model's" {
   set_time_limit(120s)
   var rng = random.new(each(1, 2, 3))
   tab = open_tab("/")
@@ -68,7 +76,12 @@ test "whatever the player does, the picture, the pile and the best arches are th
     wedges: "ABCDE",
     guide: "CDABE",
     word: "CDA",
-    ways: [("EDCAB", 110), ("CDEBA", 127), ("EBCDA", 132), ("CDABE", 135)],
+    ways: [
+      ("EDCAB", [110, 100, 105]),
+      ("CDEBA", [127, 117, 121]),
+      ("EBCDA", [132, 135, 129]),
+      ("CDABE", [135, 125, 129]),
+    ],
   }
 
   var away = Place {
@@ -76,12 +89,18 @@ test "whatever the player does, the picture, the pile and the best arches are th
     wedges: "ABCDEF",
     guide: "FeCaDB",
     word: "",
-    ways: [("FEdBCA", none), ("FBaDeC", 64), ("FeCaBD", 87), ("FeCaDB", 87)],
+    ways: [
+      ("FEdBCA", [none, none, none]),
+      ("FBaDeC", [64, 65, 62]),
+      ("FeCaBD", [87, 82, 83]),
+      ("FeCaDB", [87, 84, 85]),
+    ],
   }
 
-  var past = List<Text>(), future = List<Text>()
-  for _ in 0..77 {
+  var past = List<(Text, Int)>(), future = List<(Text, Int)>()
+  for _ in 0..91 {
     (step, before) = (any_step(edit rng), copy here.word)
+    was = (copy here.word, here.swaps)
     match step {
       :click(id) => {
         (capital, small) = ("ABCDE"[id..id + 1], "abcde"[id..id + 1])
@@ -110,16 +129,16 @@ test "whatever the player does, the picture, the pile and the best arches are th
       }
       :undo => {
         tab.press("ctrl+z")
-        if past.pop() is some(word) {
-          future.push(before)
-          here.word = word
+        if past.pop() is some(earlier) {
+          future.push(was)
+          (here.word, here.swaps) = earlier
         }
       }
       :redo => {
         tab.press("ctrl+shift+z")
-        if future.pop() is some(word) {
-          past.push(before)
-          here.word = word
+        if future.pop() is some(later) {
+          past.push(was)
+          (here.word, here.swaps) = later
         }
       }
       :reload => tab.reload()
@@ -129,18 +148,28 @@ test "whatever the player does, the picture, the pile and the best arches are th
       }
       :stay => travel(tab, here.number)
       :cross(way) => {
-        (word, margin) = copy here.ways[way]
+        (word, margins) = copy here.ways[way]
         lay_from_another_tab(tab, here.number, "")
         lay_from_another_tab(tab, here.number, word)
         for key in ["s", "s"] { tab.press(key) }
         here.word = word
-        if margin is some(spare) and not (here.best is some((_, kept)) and kept >= spare) {
-          here.best = (word, spare)
+        if margins[here.swaps] is some(spare)
+            and not (here.best is some((_, _, kept)) and kept >= spare) {
+          here.best = (word, here.swaps, spare)
         }
       }
-      :best => if here.best is some((word, _)) and word != before {
+      :best => if here.best is some((word, swaps, _)) and (word, swaps) != was {
         tab.click("Best arch")
-        here.word = word
+        (here.word, here.swaps) = (word, swaps)
+      }
+      :swap => {
+        tab.press("l")
+        here.swaps = (here.swaps + 1) % 3
+      }
+      :other_swaps(is_here) => {
+        edit place = if is_here { here } else { away }
+        place.swaps = (place.swaps + 1) % 3
+        lead_from_another_tab(tab, place.number, Leader(place.swaps))
       }
       :other_tab(is_here, word) => {
         edit place = if is_here { here } else { away }
@@ -149,20 +178,25 @@ test "whatever the player does, the picture, the pile and the best arches are th
       }
     }
 
+    is_changed = (here.word, here.swaps) != was
     match step {
       :reload | :change_place | :cross(_) => (past, future) = ([], [])
       :undo | :redo => {}
-      :other_tab(_, _) => if here.word != before { (past, future) = ([], []) }
-      else => if here.word != before { (past, future) = (past + [before], []) }
+      :other_tab(_, _) | :other_swaps(_) => if is_changed { (past, future) = ([], []) }
+      else => if is_changed { (past, future) = (past + [was], []) }
     }
 
     spare = here.wedges.bytes.filter(letter => not here.word.upper_ascii().has(letter))
     expect (drawn_word(tab), pile(tab)) == (here.word, spare.utf8_lossy())
+    expect weights(tab) == ["70, 90 and 80", "90, 80 and 70", "80, 70 and 90"][here.swaps]
     expect (tab.is_disabled("Undo"), tab.is_disabled("Redo"))
       == (past.is_empty(), future.is_empty())
-    expect tab.is_enabled("Best arch") == (here.best is some((word, _)) and word != here.word)
+    expect tab.is_enabled("Best arch")
+      == (here.best is some((word, swaps, _)) and (word, swaps) != (here.word, here.swaps))
     for place in [here, away] {
-      expect saved(tab).scores.get(place.number).map(it => (it.arch else "", it.margin))
+      expect saved(tab).scores
+          .get(place.number)
+          .map(it => (it.arch else "", Int(it.leader), it.margin))
         == place.best
     }
   }
