@@ -7,7 +7,7 @@ It's a web page of HTML and SVG, written in Stet, whose pages are experimental. 
     stet run --watch    # serves it at http://127.0.0.1:8080, and needs Node 22.15 or later
     stet test           # runs the tests, some of them in Chromium
     stet prove          # proves the claims
-    slow/every-arch.sh  # tests every arch that lands on the map, in a few minutes
+    slow/every-arch.sh  # tests every arch that lands on the map behind each leader, in about 8 minutes
     stet release        # writes the site to site/dist
 
 ## Playing
@@ -55,6 +55,7 @@ The brief leaves the rest open, and these were decided here.
 - Each climber keeps their own weight, clothes and pack, and the rope keeps its length. The heading lists the weights with the leader first, and a screen reader hears it change.
 - Each crevasse starts with the yellow jacket in front, and so does every arch and best arch in an older journal.
 - Laying, moving, flipping and taking out wedges leave the leader alone, and so do Clear, Hint and Do it. So the hints lead to the guide's arch, which may earn fewer than three stars behind another leader.
+- On a phone the button takes no height, since the row of tools is full. It's beside the crevasse's name, or on a phone on its side at the left of the picture, where no block goes.
 
 ### Nudges
 
@@ -62,7 +63,7 @@ The brief leaves the rest open, and these were decided here.
 - A nudge aims at the arch that will do and takes the fewest changes. Of several, it takes the one with the most snow to spare, and then the first as a word, with all capitals before small letters.
 - Of the changes that bring that arch one nearer, it picks one for the wedge with the earliest letter. Adding or moving comes before flipping, taking out comes last, and of several places it picks the first from the near ledge.
 - Do it is one change like any other. If the laid arch will do already, the nudge says so and offers nothing more. Nudges cost no stars.
-- If no arch will do behind this leader, the nudge says to swap. The guide's arch always does behind the first.
+- If no arch will do behind this leader, as for the third star at crevasse 6239 behind the red jacket, the nudge says to swap. The guide's arch always does in the first order.
 - A nudge stays on, and starts again from its count whenever the arch, the leader or the stars here change, in any tab. In a tab that slept through such a change, its button does only that.
 - It ends when you close it, press Escape, send the climbers, leave the crevasse or reload, or when there are three stars here. An Escape that closes a dialog or a tooltip, or puts back a wedge that's in hand, does only that.
 - While a wedge in hand makes another arch in the picture, a nudge waits for the drop.
@@ -72,13 +73,15 @@ The brief leaves the rest open, and these were decided here.
 
 ## Limits
 
-- Positions between the tested ones aren't tried. On the map, 143 of the 6,502 arches that stand would fall where a climber steps onto a joint.
+- Positions between the tested ones aren't tried. On the map, 143 of the 6,502 arches that stand in the first order would fall where a climber steps onto a joint.
 - A few collapses fold by less than 1°, or have a hinge where the dashed line is over 2 cm inside the snow.
 - At some uncharted crevasses, such as 14, 17 and 29, every arch that lands stands.
 - Blocks never slide or crush, however hard or aslant the line presses.
 - The journal is in local storage. A browser that's killed can lose the last minute, and two tabs that save within a few milliseconds can lose one change.
+- A tab that still has the page from before leaders could be swapped drops them all when it saves, those of the best arches too.
 - The snow to spare is searched for in whole millimeters, and can come out 3 or 4 mm short.
 - Any other change than the one advised may take a new search. On a desktop that's up to a second or two at the largest of the first 1,500 crevasses, and it hasn't been timed on a real phone.
+- A nudge doesn't mention that a swap would be quicker than its changes.
 - A nudge goes by the stars that the route shows. If a score that was written by hand has more snow than its stars call for, a crossing with less can earn more stars and still not replace it.
 
 ## What's proved
@@ -98,22 +101,28 @@ These hold for every pile, order and party, whenever the calculation returns. Th
 - If a crossing stands, it has a line for every tested position, and each line passes through every joint, pressing it shut. The positions are 5 cm apart, and go on until the last climber is over.
 - If a crossing fails, it names four different corners of the arch's joints, in order from the near ledge. With the climbers where they then are, **no thrust line whatever** stays in the snow at those four corners, so it's those ends of the joints that are to blame. There's a line for every position before that one. So an arch never falls because the search missed a line.
 
+**Leading**
+
+- Whoever leads, the same three climbers are on the rope, each once and with their own weight, and nothing else about the crevasse changes. A swap sends the leader to the back and moves the other two up. That the heading, the picture and the crossing all get that order is only tested.
+- With the first climber in front, the crevasse is exactly the one that was charted or made, so it's crossed just as it would be with no swapping.
+
 **Scoring**
 
 - A crossing's margin is the least of those at its positions, and a collapse has none. Measuring each of those is only tested.
 - The stars are those that the rule above gives, for a margin and the guide's. That the page passes in the right two is only tested.
-- Recording a crossing keeps a first or a better one with its arch, its margin and its stars. It does the same for a tie with a score that has no arch, and changes nothing else. A worse crossing never replaces a better one, and a kept arch is lost only to a better one. That the page passes in the arch that was crossed, and writes scores in no other way, is only tested.
+- Recording a crossing keeps a first or a better one with its arch, its leader, its margin and its stars. It does the same for a tie with a score that has no arch, and changes nothing else. A worse crossing never replaces a better one, and a kept arch is lost only to a better one. That the page passes in the arch that was crossed and who led, and writes scores in no other way, is only tested.
 - Whenever a crossing that stood is brought to its end, its margin is handed on to be recorded. That a crossing which is watched gets to that end is only tested.
 
 **Nudging**
 
 - No way from one arch to another takes fewer changes than are counted for it.
-- The arch that a search finds, sent, has the margin that it's said to, which is at least what was asked for. Of all the listed arches that have that much, none takes fewer changes, none that takes as few has more to spare, and none that ties comes earlier as a word. If any of them has that much, one is found. That the list has every arch that lands is only tested, as is that the page asks for the next star's margin and starts from the laid arch.
+- The arch that a search finds, sent, has the margin that it's said to, which is at least what was asked for. Of all the listed arches that have that much, none takes fewer changes, none that takes as few has more to spare, and none that ties comes earlier as a word. If any of them has that much, one is found. That the list has every arch that lands is only tested, as is that the page asks for the next star's margin and starts from the laid arch and the present leader.
 - A change is advised unless the laid arch is the one that's aimed at, and it takes exactly one off the count. That there always is such a change is checked on every call, and that it's the first in the order above is only tested.
 
 **Saving**
 
-- Every control calls for the journal to be read again before it saves an arch. That it then changes the arch that was read is only tested.
+- Every control calls for the journal to be read again before it saves an arch or a leader. That it then changes those that were read is only tested.
+- Keeping an arch and a leader at one crevasse changes no other crevasse's, and no score.
 
 No sum with a crevasse's number overflows in game, scenery, uncharted, panel or route. The number also passes through app, scene, plan and journal, where that's only tested.
 
@@ -127,19 +136,20 @@ That both of those searches always end with an answer is only tested.
 
 ## What's only tested
 
-site/src/plain.tests works out the same arches in a second way, in floating point and with none of the page's code. It finds 64,884 that land at the charted crevasses, of which 6,502 stand. `stet test` checks that they all land, and crosses every one at the first three crevasses and about 150 at each of the rest. slow/every-arch.sh crosses them all.
+site/src/plain.tests works out the same arches in a second way, in floating point and with none of the page's code. It finds 64,884 that land at the charted crevasses, of which 6,502 stand in the first order. `stet test` checks that they all land, and behind each leader it crosses every one at the first three crevasses and about 150 at each of the rest. slow/every-arch.sh crosses them all.
 
 - **Turning wedges into joints and weights, and measuring the gap,** which use floating point. They're compared with that model, and with figures worked out by hand.
 - **The verdicts as a whole.** They agree with the model on those arches and on generated ones, down to the position at which each falls. They also agree with trying every four hinges, and with the known least thickness of a half circle.
 - **The snow to spare.** At each position on the map it's less than 3 mm below the model's best, and less than 1 mm above. A generated arch is allowed more below where its line runs almost along a joint, which magnifies the rounding. That never affects whether it stands.
 - **That there's a way across** each charted crevasse, and that a sample of the uncharted ones haven't changed under saved journals.
 - **The fold.** Each of those collapses opens at all four blamed corners and nowhere else, and no blamed joint turns back. The rope stays out of the blocks meanwhile. After that fold, the tumbling blocks and the swinging rope are just for show.
-- **What a nudge aims at.** Its list has every arch that lands in that model, on the map and at four crevasses past it. Its counts agree with trying every change between all arches of four wedges, and its aim with crossing every arch that's as near, from a few starts at each of crevasses 1 to 15. A new search from part of the way finds the aim that the page keeps.
-- **What a nudge says and saves.** After every event in a test, an arch that it aims at has to earn more stars here, and the arch that it speaks of has to be the one that's shown. Tests read back its words, marks and outline, end it in each way that there is, and change the arch and the stars under it from tabs that it does and doesn't hear. No real screen reader has been tried, and the real worker only by hand.
-- **Everything else that's drawn or said.** Tests read back the line, the blocks, the climbers, the chart and the hinges' marks, which are the only dots in a collapse. After every event in a test, the crossing that's shown has to be of the arch that's shown.
+- **What a nudge aims at.** Its list has every arch that lands in that model, on the map and at four crevasses past it. Its counts agree with trying every change between all arches of four wedges, and its aim with crossing every arch that's as near, from a few starts at each of crevasses 1 to 15, and behind the other leaders at five of those. A new search from part of the way finds the aim that the page keeps.
+- **What a nudge says and saves.** After every event in a test, an arch that it aims at has to earn more stars here, and the arch that it speaks of has to be the one that's shown. Tests read back its words, marks and outline, end it in each way that there is, and change the arch, the leader and the stars under it from tabs that it does and doesn't hear. No real screen reader has been tried, and the real worker only by hand.
+- **Who's shown leading.** Tests read back the heading, and each climber's place, jacket and pack, after each swap. The heading is marked for a screen reader to announce, but no real one has been tried.
+- **Everything else that's drawn or said.** Tests read back the line, the blocks, the climbers, the chart and the hinges' marks, which are the only dots in a collapse. After every event in a test, the crossing that's shown has to be of the arch and the order that are shown.
 - **What's in sight.** Generated arches are inside the view, and a few extreme ones are measured in Chromium on screens of several shapes. That the letters by a dashed line are easy to read was judged by eye, and tests only check that they're drawn over it.
-- **The scores that the page saves.** After every event in a test, a finished crossing has to be in the journal with its own crevasse's stars, unless a better one is. Tests end a crossing in each way that there is, and at crevasses 1 to 9 they send kept arches again and compare the scores.
-- **Clicking, dragging by mouse and by finger, the keys, Undo and saving.** After every event in a test, the arch that's shown has to be the one that's saved. The tests include random play against a model, two tabs at once, each control in a tab that slept, held keys, leaving with a wedge in hand, full storage, and journals that were written by hand. The fingers are Chromium's simulated ones, and not a real phone's.
+- **The scores that the page saves.** After every event in a test, a finished crossing has to be in the journal with its own crevasse's stars, unless a better one is. Tests end a crossing in each way that there is, and at crevasses 1 to 9 they send kept arches again and compare the scores. At crevasse 2 they do so with a kept leader too.
+- **Clicking, dragging by mouse and by finger, the keys, Undo and saving.** After every event in a test, the arch and the leader that are shown have to be those that are saved. The tests include random play against a model, two tabs at once, each control in a tab that slept, held keys, leaving with a wedge in hand, full storage, and journals that were written by hand. The fingers are Chromium's simulated ones, and not a real phone's.
 
 ## The code
 
@@ -147,7 +157,7 @@ It's all in site/src.
 
 | Part | Files |
 |-|-|
-| The rules | layout (the order of the wedges), arch (their shape), thrust (the search), statics (the checks), balance (one position), crossing (every position), crevasse (landing) and journal (scores and best arches) |
+| The rules | layout (the order of the wedges), arch (their shape), thrust (the search), statics (the checks), balance (one position), crossing (every position), lineup (who walks where), crevasse (landing) and journal (scores, best arches and leaders) |
 | Finding a nudge | changes (counting them, with its proof in shortest), landings (the arches that land) and scout (the nearest that will do) |
 | The puzzles | charted and uncharted |
 | Where things are drawn | spot, walk and fall |

@@ -1,6 +1,6 @@
 #!/bin/sh
-# Runs the tests that sample the arches on all 64,884 that land at the charted crevasses. It takes a
-# few minutes, so the gate leaves it out. Run it after changing the rules, crevasses or fold.
+# Runs the tests that sample the arches on all 64,884 that land at the charted crevasses. It takes 8
+# minutes or so, and the gate leaves it out. Run it after changing the rules, crevasses or fold.
 set -e
 copy=$(mktemp -d)
 trap 'rm -rf "$copy"' EXIT
