@@ -86,45 +86,54 @@ The brief leaves the rest open, and these were decided here.
 
 ## What's proved
 
-These hold for every pile, order and party, whenever the calculation returns. They're about the joints and weights as it has them, in whole millimeters and kilograms.
+The proofs are about the calculations behind the page, for every pile, order and party. Three things are only tested, for all of the rules below:
+
+- **The page around them.** That means that each control runs the right calculation on the right arch, leader and guide, and that the answer is drawn, worded and stored as it was given.
+- **The measuring.** The proofs take as given where the joints are, what the blocks weigh, the gap to the far ledge, and the snow to spare at each position.
+- **That there's always an answer.** The proofs don't rule out a calculation that panics or never ends.
 
 **Building**
 
-- No wedge is in the player's order twice, and the arch is made of just the wedges in that order.
+- No wedge is laid twice, and the arch is made of just the wedges that were laid, in their order.
 - Adding, moving, flipping or taking out a wedge does that to it alone. The others keep their order, and stay the same way up.
 - A hint keeps all of the start that matches the guide's arch, lays the guide's next wedge, and gives away no more.
-- An arch that's written as a word, to be saved, reads back the same.
 
 **Crossing**
 
-- There's a crossing just when the arch has landed: its angles add up to the far ledge's, the top of each joint is farther across than the last, and the gap is at most 25 cm. The Bend and Gap checks are met by that same rule. Measuring the gap is only tested.
-- If a crossing stands, it has a line for every tested position, and each line passes through every joint, pressing it shut. The positions are 5 cm apart, and go on until the last climber is over.
-- If a crossing fails, it names four different corners of the arch's joints, in order from the near ledge. With the climbers where they then are, **no thrust line whatever** stays in the snow at those four corners, so it's those ends of the joints that are to blame. There's a line for every position before that one. So an arch never falls because the search missed a line.
+- An arch can be crossed just when it has landed: its angles add up to the far ledge's, no block doubles back, and the gap is at most 25 cm. The Bend and Gap checks go by that same rule.
+- If an arch stands, then at every tested position a thrust line passes through every joint, pressing it shut. The positions are 5 cm apart, and go on until the last climber is over.
+- An arch falls only at the first tested position where **no thrust line whatever** fits, so never because the search missed one.
+- A collapse blames four different corners of the joints, in order from the near ledge. No line can stay in the snow at all four.
 
 **Leading**
 
-- Whoever leads, the same three climbers are on the rope, each once and with their own weight, and nothing else about the crevasse changes. A swap sends the leader to the back and moves the other two up. That the heading, the picture and the crossing all get that order is only tested.
-- With the first climber in front, the crevasse is exactly the one that was charted or made, so it's crossed just as it would be with no swapping.
+- Whoever leads, the same three climbers are on the rope, each once and with their own weight, and nothing else about the crevasse changes.
+- A swap sends the leader to the back and moves the other two up.
+- With the first climber in front, the crevasse is exactly what it would be with no swapping, and so is every crossing.
 
 **Scoring**
 
-- A crossing's margin is the least of those at its positions, and a collapse has none. Measuring each of those is only tested.
-- The stars are those that the rule above gives, for a margin and the guide's. That the page passes in the right two is only tested.
-- Recording a crossing keeps a first or a better one with its arch, its leader, its margin and its stars. It does the same for a tie with a score that has no arch, and changes nothing else. A worse crossing never replaces a better one, and a kept arch is lost only to a better one. That the page passes in the arch that was crossed and who led, and writes scores in no other way, is only tested.
-- Whenever a crossing that stood is brought to its end, its margin is handed on to be recorded. That a crossing which is watched gets to that end is only tested.
+- A crossing's margin is the least snow to spare at any tested position. A collapse has no margin.
+- Two stars take two fifths of the guide's margin, and three take four fifths.
+- Recording a first or a better crossing keeps its arch, leader, margin and stars. So does recording a tie with an old score that has no arch. Any other crossing changes nothing, and no other crevasse's score is touched.
+- Skipping to the end of a crossing that stood always sends its margin to be recorded. That watching it to the end does so too is only tested.
 
 **Nudging**
 
-- No way from one arch to another takes fewer changes than are counted for it.
-- The arch that a search finds, sent, has the margin that it's said to, which is at least what was asked for. Of all the listed arches that have that much, none takes fewer changes, none that takes as few has more to spare, and none that ties comes earlier as a word. If any of them has that much, one is found. That the list has every arch that lands is only tested, as is that the page asks for the next star's margin and starts from the laid arch and the present leader.
-- A change is advised unless the laid arch is the one that's aimed at, and it takes exactly one off the count. That there always is such a change is checked on every call, and that it's the first in the order above is only tested.
+- The count of changes from one arch to another is never more than the true fewest.
+- Until the arch that's aimed at is laid, a nudge has a change to advise, and that change takes exactly one off the count. That there is such a change is checked on every call. Which one it picks, of several, is only tested.
+- The arch that a search finds does stand, with at least the margin that was asked for.
+- A search goes through a list of arches. If any of those has that margin, it finds the one that takes the fewest changes. Of several, it takes the one with the most to spare, and then the first as a word.
+
+So a nudge's count is proved to be the fewest only among the listed arches, at the time of the search. It's only tested that the list has every arch that lands, and that the arch found stays the nearest as you follow the advice.
 
 **Saving**
 
-- Every control calls for the journal to be read again before it saves an arch or a leader. That it then changes those that were read is only tested.
-- Keeping an arch and a leader at one crevasse changes no other crevasse's, and no score.
+- An arch that's written as a word, to be saved, reads back the same.
+- Keeping the latest arch and leader at one crevasse changes no other crevasse's, and no score.
+- Before a control saves the latest arch and leader, it calls the step that catches up with other tabs. What that step does isn't proved, so it's only tested that a tab never erases another's arch or score.
 
-No sum with a crevasse's number overflows in game, scenery, uncharted, panel or route. The number also passes through app, scene, plan and journal, where that's only tested.
+A very large crevasse number can't overflow a sum in the files game, scenery, uncharted, panel and route. In the others, that's only tested.
 
 ## What's checked as it runs
 
