@@ -1,0 +1,80 @@
+// Holding a wedge, and putting it down where it was picked up.
+import test_tabs { BrowserTab, css, wait }
+import ./charted
+import ./helpers { block, drawn_word, open_at, saved, transform }
+import ./spot { Spot }
+
+with test_tabs
+
+// With reduced motion the blocks don't slide, so there's no need to wait for them.
+fn open_still(width: Int, height: Int, number: Int, word: Str) -> BrowserTab {
+  tab = open_at(number, word)
+  tab.resize(width, height)
+  tab.set_reduced_motion(true)
+  tab.set_frame_rate(10)
+  tab
+}
+
+// The point of the window that's this share of a block's length from its near end.
+fn on_block(tab: BrowserTab, letter: Str, share: F64) -> Spot {
+  place = charted.crevasses[saved(tab).at - 1]
+  wedge = place.pile[Int(letter[0] - 'A')]
+  degrees = transform(tab, block(letter))[2]
+
+  // The face's box is that of a rectangle, which has been turned and scaled.
+  box = tab.bounding_box(css(".world > .block:nth-child({rank(tab, letter)} of .block) .face"))
+  corner = spot.outline(wedge, place.thickness)[1]
+  width = 2.0 * max(corner.turned(degrees).x.abs(), corner.turned(-degrees).x.abs())
+  along = Spot { x: (share - 0.5) * F64(wedge.length) / 10.0 * box.width / width }
+  Spot { x: box.x + box.width / 2.0, y: box.y + box.height / 2.0 } + along.turned(degrees)
+}
+
+fn rank(tab: BrowserTab, letter: Str) -> Int {
+  1 + (drawn_word(tab).upper_ascii().find(letter[0]) else panic("{letter} isn't laid"))
+}
+
+fn press_with_finger(tab: BrowserTab, at: Spot, time: Duration) {
+  tab.finger_down(css("html"), at.x, at.y)
+  wait(time)
+  tab.finger_up()
+}
+
+fn drag_with_mouse(tab: BrowserTab, from: Spot, through: [Spot]) {
+  tab.point_at(css("html"), from.x, from.y)
+  tab.pointer_down()
+  for at in through { tab.point_at(css("html"), at.x, at.y) }
+  tab.pointer_up()
+}
+
+test "a finger that rests near a block's end changes nothing, and a tap there flips it" {
+  tab = open_still(390, 844, 2, "FBCADE")
+  for share in [0.1, 0.9] {
+    press_with_finger(tab, on_block(tab, "C", share), 500ms)
+    expect drawn_word(tab) == "FBCADE" and tab.is_disabled("Undo")
+  }
+
+  press_with_finger(tab, on_block(tab, "C", 0.1), 0ms)
+  expect drawn_word(tab) == "FBcADE"
+}
+
+test "a finger that rests at either end of each block of the widest arch changes nothing" {
+  set_time_limit(120s)
+  tab = open_still(390, 844, 8, "IdFaEBHCG")
+  for letter in "ABCDEFGHI".chars {
+    for share in [0.1, 0.9] {
+      press_with_finger(tab, on_block(tab, "{letter}", share), 500ms)
+      expect drawn_word(tab) == "IdFaEBHCG" and tab.is_disabled("Undo")
+    }
+  }
+}
+
+test "a click that slips 6 px doesn't move a block, and a drag does" {
+  tab = open_still(1280, 800, 2, "FBCADE")
+  start = on_block(tab, "C", 0.05)
+  drag_with_mouse(tab, start, [start + Spot { x: 6.0 }])
+  expect drawn_word(tab) == "FBCADE" and tab.is_disabled("Undo")
+  drag_with_mouse(tab, on_block(tab, "A", 0.5), [on_block(tab, "F", 0.5)])
+  expect drawn_word(tab) == "AFBCDE"
+  tab.click("Undo")
+  expect drawn_word(tab) == "FBCADE"
+}
