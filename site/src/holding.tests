@@ -1,7 +1,8 @@
 // Holding a wedge, and putting it down where it was picked up.
+import random
 import test_tabs { BrowserTab, css, wait }
 import ./charted
-import ./helpers { block, drawn_word, open_at, saved, transform }
+import ./helpers { block, drawn_word, lay_from_another_tab, open_at, saved, transform }
 import ./spot { Spot }
 
 with test_tabs
@@ -77,4 +78,50 @@ test "a click that slips 6 px doesn't move a block, and a drag does" {
   expect drawn_word(tab) == "AFBCDE"
   tab.click("Undo")
   expect drawn_word(tab) == "FBCADE"
+}
+
+// A finger rests before it moves, so that it lifts the block and doesn't scroll.
+fn carry(tab: BrowserTab, by_finger: Bool, from: Spot, through: [Spot]) {
+  if not by_finger { return drag_with_mouse(tab, from, through) }
+  tab.finger_down(css("html"), from.x, from.y)
+  wait(500ms)
+  for at in through { tab.finger_move(css("html"), at.x, at.y) }
+  tab.finger_up()
+}
+
+// The picture is at its smallest on a phone on its side, where 6 px is much of a block.
+test "a block that's put down within 6 px of where it was picked up changes nothing" {
+  set_time_limit(120s)
+  (width, height) = each((1280, 800), (390, 844), (568, 320))
+  var rng = random.new(width)
+  for number in [2, 5, 8] {
+    word = charted.crevasses[number - 1].guide
+    tab = open_still(width, height, number, word)
+    for _ in 0..8 {
+      position = rng.below(word.size)
+      letter = word[position..position + 1].upper_ascii()
+      share = [0.04, 0.96, 0.04 + 0.92 * rng.float()][rng.below(3)]
+      start = on_block(tab, letter, share)
+      end = start + Spot { x: [6.0, 6.0 * rng.float()][rng.below(2)] }.turned(360.0 * rng.float())
+
+      // A mouse that hardly moves has clicked, so it always goes some way off first.
+      by_finger = rng.chance(0.5)
+      away = start + Spot { x: 90.0 }.turned(360.0 * rng.float())
+      carry(tab, by_finger, start, if by_finger and rng.chance(0.5) { [end] } else { [away, end] })
+      expect drawn_word(tab) == word and tab.is_disabled("Undo")
+    }
+
+    tab.close()
+  }
+}
+
+test "a block that's put down where it was picked up doesn't change another tab's arch either" {
+  tab = open_still(1280, 800, 2, "FBCADE")
+  start = on_block(tab, "C", 0.5)
+  tab.finger_down(css("html"), start.x, start.y)
+  wait(500ms)
+  word = each("CFBADE", "FB")
+  lay_from_another_tab(tab, 2, word)
+  tab.finger_up()
+  expect drawn_word(tab) == word and tab.is_disabled("Undo")
 }
