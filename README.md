@@ -30,6 +30,7 @@ There are eight charted crevasses, and after them as many more as you like, each
 - **An arch that the page kept as best, sent again, earns exactly the score that's kept with it.** So it's kept with its leader, whom Best arch puts in front. Every finished crossing is scored, by its own crevasse's guide.
 - **Only a better crossing replaces a best arch,** whatever is done in this tab or another.
 - **A tab that slept doesn't erase another's arch.** Each control changes the newest saved arch and leader, as it would in a tab that was awake. So Clear, Hint and Best arch still replace that arch, and Undo brings it back.
+- **A block that's put down where it was picked up changes nothing.**
 - **A nudge's count is the true fewest.** Doing as it says that many times gives an arch that, sent, earns more stars here.
 - **A nudge never speaks of an earlier arch, leader, score or crevasse.**
 - **Until Do it, a nudge changes nothing that's saved.**
@@ -46,6 +47,7 @@ The brief leaves the rest open, and these were decided here.
 - A score from an older journal has no arch until a crossing ties or beats it, and then has that crossing's arch, leader and stars. A kept arch that was written by hand is read as a latest arch is, skipping whatever isn't a wedge or names one twice.
 - Best arch is one change like any other: it's saved, it calls the climbers back, and Undo reverses it. It sends nobody, and is disabled when no arch is kept or that arch is already laid with its leader in front.
 - The view pulls back to keep every block and a nudge's outline on the screen, and clear of the heading and the cards, until the arch falls. It holds still while a block is dragged in the picture, and makes room at the drop. On a phone on its side, the arch, both checks and the button to send stay in sight of every card.
+- A finger picks a block up by resting on it, and a mouse by moving it. It stays in its place while the pointer is within 6 px of where it was pressed, whichever part of it is held.
 - A wedge that's still in hand when you go to another crevasse is left behind.
 - A saved journal may name any crevasse. A number below 1 opens the first, and so does going on from the largest number that there is.
 

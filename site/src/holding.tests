@@ -98,15 +98,15 @@ test "a block that's put down within 6 px of where it was picked up changes noth
     word = charted.crevasses[number - 1].guide
     tab = open_still(width, height, number, word)
     for _ in 0..8 {
-      position = rng.below(word.size)
-      letter = word[position..position + 1].upper_ascii()
+      var letters = word.upper_ascii().chars.list().map(it => "{it}")
+      rng.shuffle(edit letters)
       share = [0.04, 0.96, 0.04 + 0.92 * rng.float()][rng.below(3)]
-      start = on_block(tab, letter, share)
+      start = on_block(tab, letters[0], share)
       end = start + Spot { x: [6.0, 6.0 * rng.float()][rng.below(2)] }.turned(360.0 * rng.float())
 
-      // A mouse that hardly moves has clicked, so it always goes some way off first.
+      // A mouse that hardly moves has clicked, so it always goes to another block first.
       by_finger = rng.chance(0.5)
-      away = start + Spot { x: 90.0 }.turned(360.0 * rng.float())
+      away = on_block(tab, letters[1], 0.5)
       carry(tab, by_finger, start, if by_finger and rng.chance(0.5) { [end] } else { [away, end] })
       expect drawn_word(tab) == word and tab.is_disabled("Undo")
     }

@@ -40,12 +40,15 @@ fn after(move: sortable.Move<Piece>) -> Layout {
   moved
 }
 
-// A block that's being dragged in the picture, and the position that it would be dropped in.
-pub data Grip { piece: Piece, position: Int }
+// A block that's being dragged in the picture, and the position that it would be dropped in. It has
+// none while it's where it was picked up.
+pub data Grip { piece: Piece, position: Int? = none }
 
 var latest_grip: Grip? = none
 
 pub live grip = if @latest_grip?.piece.crevasse == game.number { @latest_grip } else { none }
+
+pub fn hold_in_place(held: Piece) { @latest_grip = Grip { piece: held } }
 
 // Moves the block to whichever position would put it nearest to the pointer.
 pub fn hold(held: Piece, pointer: Spot) {
@@ -59,7 +62,7 @@ pub fn hold(held: Piece, pointer: Spot) {
 }
 
 pub fn drop() {
-  if @grip is some(held) { game.put(held.piece.id, held.position) }
+  if @grip is some(held) and held.position is some(position) { game.put(held.piece.id, position) }
   let_go()
 }
 
@@ -71,8 +74,8 @@ fn moved_to(id: Int, position: Int) -> Layout {
   moved
 }
 
-pub live order = if @grip is some(held) {
-  moved_to(held.piece.id, held.position)
+pub live order = if @grip is some(held) and held.position is some(position) {
+  moved_to(held.piece.id, position)
 } else if @board.planned is some(move) {
   after(move)
 } else {

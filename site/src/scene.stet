@@ -45,12 +45,25 @@ live stances = if attempt.collapse is some(collapse) {
 // The block that this press has dragged. It's kept after the drop, since a click may follow that.
 var dragged: Piece? = none
 
+// Where that press began. A block stays in its place while the pointer is within `slip` pixels of
+// there, since its end may be nearer to the middle of another place than of its own.
+var picked_up_at = Spot {}
+const slip = 6.0
+
 live drag = dragging.drag<Piece>(
   on.lift: lift(value),
   on.follow: follow_pointer(),
   on.drop: plan.drop(),
   on.cancel: plan.let_go(),
 )
+
+fn press(piece: Piece, handle: EventHandle) {
+  // A second finger mustn't take the block from the first.
+  if not @drag.is_lifted { @dragged = none }
+  if @drag.begin(piece, handle) and page.rect(".scene") is some(box) {
+    @picked_up_at = pointer_in(box)
+  }
+}
 
 fn lift(piece: Piece) {
   @dragged = piece
@@ -68,8 +81,16 @@ task cancel_on_escape {
 fn follow_pointer() {
   piece = @dragged else return
   box = page.rect(".scene") else return
-  offset = Spot { x: @drag.pointer.x - box.x, y: @drag.pointer.y - box.y }
-  plan.hold(piece, @in_view.spot_at(offset, Spot { x: box.width, y: box.height }))
+  offset = pointer_in(box)
+  if (offset - @picked_up_at).length().round() <= slip {
+    plan.hold_in_place(piece)
+  } else {
+    plan.hold(piece, @in_view.spot_at(offset, Spot { x: box.width, y: box.height }))
+  }
+}
+
+fn pointer_in(box: page.Rect) -> Spot {
+  Spot { x: @drag.pointer.x - box.x, y: @drag.pointer.y - box.y }
 }
 
 pub view Scene() {
@@ -140,11 +161,7 @@ view Laid(block: Block, stance: Stance) {
     role="presentation"
     class.held={plan.grip?.piece.id == block.id}
     class.nudged={nudge.marked == block.id}
-    on.pointerdown={
-      // A second finger mustn't take the block from the first.
-      if not @drag.is_lifted { @dragged = none }
-      @drag.begin(plan.piece(block.id), event.handle)
-    }
+    on.pointerdown={press(plan.piece(block.id), event.handle)}
     on.click={if @dragged is none { game.flip(block.id) }}
     style.opacity="{@opacity}"
     style.transform="translate({stance.at.x}px, {stance.at.y}px) rotate({stance.degrees}deg)"
