@@ -1,0 +1,118 @@
+// What outlasts a killed browser. test/killed.mjs kills a real one, and these tests stand in for
+// that: local storage goes back to an earlier state, and then `:unsent` gets its latest texts back.
+import random
+import test_tabs { BrowserTab, TabStorageArea, open_blank_tab }
+import ./helpers { cross, drawn_word, lay, on_route, open_journal, travel, weights }
+
+with test_tabs
+
+data Stored { area: TabStorageArea, key: Text, text: Text? }
+
+fn all_stored(tab: BrowserTab) -> List<Stored> {
+  [TabStorageArea.local, :unsent].flat_map(area => {
+    tab.stored_keys(area).map(key => Stored { area, key, text: tab.stored(area, key) })
+  })
+}
+
+// Opens another browser, which has what this one had written to disk. `meanwhile` is what the
+// player does in the moment before the rest comes back.
+fn kill_and_open(
+  tab: BrowserTab,
+  on_disk: [Stored],
+  browser: Str,
+  meanwhile: fn(BrowserTab),
+) -> BrowserTab {
+  latest = all_stored(tab).filter(it => it.area == :unsent)
+  tab.close()
+  opened = open_blank_tab(browser: browser)
+  for it in on_disk { opened.store(it.area, it.key, it.text) }
+  opened.visit("/")
+  meanwhile(opened)
+  for it in latest { opened.store(it.area, it.key, it.text) }
+  opened
+}
+
+// All that the page shows of a crevasse: its score, its latest arch and leader, and its best ones.
+fn kept_at(tab: BrowserTab, number: Int) -> Text {
+  travel(tab, number)
+  latest = "{on_route(tab, number)} {drawn_word(tab)} {weights(tab)}"
+  if tab.is_disabled("Best arch") { return latest }
+  tab.click("Best arch")
+  best = "{drawn_word(tab)} {weights(tab)}"
+  tab.click("Undo")
+  "{latest}, best {best}"
+}
+
+// These land at the first two crevasses, and most of them stand.
+const ways: [[Str]] = [
+  ["EDCAB", "CDEBA", "EBCDA", "CDABE"],
+  ["FEADCB", "FDACEB", "BEFADC", "FBCADE"],
+]
+
+const from_before = `{"at":2,"arches":[[2,"FB"]],"leaders":[[2,2]],`
+  + `"scores":[[2,{"margin":46,"stars":3,"arch":"FBCADE","leader":2}]]}`
+
+test "however much of local storage a killed browser loses, the player loses nothing" {
+  set_time_limit(120s)
+  var rng = random.new(each(1..=3))
+  var tab = open_journal(each("\{}", from_before))
+  for life in 1..=3 {
+    var states = [all_stored(tab)].list()
+    for _ in 0..3 {
+      number = 1 + rng.below(2)
+      travel(tab, number)
+      match rng.below(4) {
+        0 => tab.click("Swap leader")
+        1 => lay(tab, ["", "bA"][rng.below(2)])
+        else => cross(tab, ways[number - 1][rng.below(4)])
+      }
+
+      states.push(all_stored(tab))
+    }
+
+    before = [1, 2].map(number => kept_at(tab, number))
+    tab = kill_and_open(tab, states[rng.below(states.size)], "life {life}", _ => {})
+    expect [1, 2].map(number => kept_at(tab, number)) == before
+    tab.reload()
+    expect [1, 2].map(number => kept_at(tab, number)) == before
+  }
+}
+
+// EBCDA has 132 mm to spare behind the yellow jacket, and 135 mm behind the red one.
+test "a crossing that's made before the scores come back replaces a best arch only if it's better" {
+  (word, swaps, kept) = each(
+    ("EDCAB", 0, ("132 mm", "EBCDA", "70, 90 and 80")),
+    ("CDABE", 0, ("135 mm", "CDABE", "70, 90 and 80")),
+    ("EBCDA", 1, ("135 mm", "EBCDA", "90, 80 and 70")),
+  )
+
+  killed = open_journal(from_before)
+  on_disk = all_stored(killed)
+  travel(killed, 1)
+  cross(killed, "EBCDA")
+  tab = kill_and_open(killed, on_disk, "opened again", early => {
+    travel(early, 1)
+    for _ in 0..swaps { early.click("Swap leader") }
+    cross(early, word)
+  })
+
+  tab.click("Clear the arch")
+  tab.reload()
+  tab.click("Best arch")
+  expect (on_route(tab, 1).1, drawn_word(tab), weights(tab)) == kept
+  expect on_route(tab, 2) == (3, "46 mm")
+}
+
+test "a journal from before there was a copy opens whole, and a better crossing replaces its best" {
+  tab = open_journal(from_before)
+  expect (drawn_word(tab), weights(tab), on_route(tab, 2)) == ("FB", "80, 70 and 90", (3, "46 mm"))
+  tab.click("Swap leader")
+  cross(tab, "FBCADE")
+  for _ in 0..2 {
+    tab.reload()
+    expect on_route(tab, 2) == (3, "54 mm")
+  }
+
+  for control in ["Clear the arch", "Swap leader", "Best arch"] { tab.click(control) }
+  expect (drawn_word(tab), weights(tab)) == ("FBCADE", "70, 90 and 80")
+}
