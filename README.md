@@ -28,7 +28,8 @@ There are eight charted crevasses, and after them as many more as you like, each
 - **The same three climbers cross, each once, in the order that the heading and the picture show.**
 - **With the order that a crevasse starts with, every verdict and margin is what it was before leaders could be swapped.**
 - **An arch that the page kept as best, sent again, earns exactly the score that's kept with it.** So it's kept with its leader, whom Best arch puts in front. Every finished crossing is scored, by its own crevasse's guide.
-- **Only a better crossing replaces a best arch,** whatever is done in this tab or another.
+- **Only a better crossing replaces a best arch,** whatever is done in this tab or another, and even across a killed browser.
+- **Scores, best arches, latest arches and leaders that are five seconds old survive a killed browser.** They may come back a moment after the page opens, and it may open at an earlier crevasse.
 - **A tab that slept doesn't erase another's arch.** Each control changes the newest saved arch and leader, as it would in a tab that was awake. So Clear, Hint and Best arch still replace that arch, and Undo brings it back.
 - **A block that's put down where it was picked up changes nothing.**
 - **A nudge's count is the true fewest.** Doing as it says that many times gives an arch that, sent, earns more stars here.
@@ -49,6 +50,7 @@ The brief leaves the rest open, and these were decided here.
 - The view pulls back to keep every block and a nudge's outline on the screen, and clear of the heading and the cards, until the arch falls. It holds still while a block is dragged in the picture, and makes room at the drop. On a phone on its side, the arch, both checks and the button to send stay in sight of every card.
 - A finger picks a block up by resting on it, and a mouse by moving it. It stays in its place while the pointer is within 6 px of where it was pressed, whichever part of it is held.
 - A wedge that's still in hand when you go to another crevasse is left behind.
+- The journal is in local storage, where older versions of the page kept it and still find it. Each save also makes a copy that outlasts a killed browser, and that copy is used only when local storage has fallen behind it.
 - A saved journal may name any crevasse. A number below 1 opens the first, and so does going on from the largest number that there is.
 
 ### Leaders
@@ -79,7 +81,8 @@ The brief leaves the rest open, and these were decided here.
 - A few collapses fold by less than 1°, or have a hinge where the dashed line is over 2 cm inside the snow.
 - At some uncharted crevasses, such as 14, 17 and 29, every arch that lands stands.
 - Blocks never slide or crush, however hard or aslant the line presses.
-- The journal is in local storage. A browser that's killed can lose the last minute, and two tabs that save within a few milliseconds can lose one change.
+- Two tabs that save within a few milliseconds can lose one change.
+- After a killed browser, a change that's made in the moment before the journal comes back is dropped, unless it's a better score.
 - A tab that still has the page from before leaders could be swapped drops them all when it saves, those of the best arches too.
 - The snow to spare is searched for in whole millimeters, and can come out 3 or 4 mm short.
 - Any other change than the one advised may take a new search. On a desktop that's up to a second or two at the largest of the first 1,500 crevasses, and it hasn't been timed on a real phone.

@@ -3,20 +3,19 @@
 // A saved journal can name any crevasse, so a sum with its number mustn't overflow.
 must only panic explicitly
 
-import storage
 import extra/undo
 import ./changes { Change }
 import ./charted
 import ./crevasse { Crevasse }
-import ./journal { Journal }
 import ./layout { Layout, Placed }
 import ./lineup { Leader }
+import ./saving
 import ./uncharted
 
 // All that the player chooses at a crevasse.
 pub data Setup { order: Layout, leader: Leader }
 
-live saved = storage.slot("journal", Journal {}, on.outside_change: follow_saved_setup())
+live saved = saving.journal_slot(on.outside_change: follow_saved_setup())
 
 pub var number = max(@saved.value.at, 1)
 

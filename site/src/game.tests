@@ -1,7 +1,7 @@
 import json
 import test_tabs { BrowserTab, becomes_true, css, open_blank_tab, open_tab, wait }
 import ./helpers { advice, cross, drawn_word, lay, pile, travel }
-import ./journal { Score }
+import ./journal { Journal, Score }
 
 with test_tabs
 

@@ -9,6 +9,11 @@ pub type Stars = Int where 1 <= it <= 3
 pub data Score { margin: Int, stars: Stars, arch: Text? = none, leader: Leader = 0 }
 Score is Json
 
+// Whether this stays the best after a crossing with that margin.
+fn Score.outlasts(self, margin: Int) -> Bool {
+  @margin > margin or (@margin == margin and @arch is not none)
+}
+
 pub data Journal {
   at: Int = 1,
   arches: Map<Int, Text> = Map(),
@@ -125,9 +130,43 @@ pub fn Journal.record(edit self, number: Int, word: Str, leader: Leader, margin:
       or (@scores.get(other) is some(now) and (now == was or now.margin > was.margin))
   }
 
-  if @scores.get(number) is some(best) {
-    if best.margin > margin or (best.margin == margin and best.arch is not none) { return }
+  if @scores.get(number) is some(best) and best.outlasts(margin) { return }
+  @scores[number] = Score { ..score(margin, par), arch: Text(word), leader }
+}
+
+// This journal, with any better crossings that another has.
+pub fn Journal.with_bests_of(self, other: Journal) -> Journal {
+  claim identical(result, Journal { ..self, scores: result.scores })
+
+  // A score gives way to a better one, or to a tie if it has no arch, and to nothing else.
+  claim every number: Int {
+    result.scores.get(number) == match (@scores.get(number), other.scores.get(number)) {
+      (some(ours), some(theirs)) => {
+        if theirs.margin > ours.margin or (theirs.margin == ours.margin and ours.arch is none) {
+          some(theirs)
+        } else {
+          some(ours)
+        }
+      }
+      (ours, none) => ours
+      (none, theirs) => theirs
+    }
   }
 
-  @scores[number] = Score { ..score(margin, par), arch: Text(word), leader }
+  // Neither journal's best crossing is ever lost to a worse one.
+  claim every number, was in @scores {
+    result.scores.get(number) is some(now) and now.margin >= was.margin
+  }
+
+  claim every number, was in other.scores {
+    result.scores.get(number) is some(now) and now.margin >= was.margin
+  }
+
+  var scores = copy @scores
+  for number, theirs in other.scores {
+    if scores.get(number) is some(ours) and ours.outlasts(theirs.margin) { continue }
+    scores[number] = theirs
+  }
+
+  Journal { ..self, scores }
 }

@@ -40,3 +40,18 @@ test "in an older journal, the first climber leads and led everywhere" {
   expect journal.leader_at(2) == 0
   expect journal.scores[2] == Score { margin: 54, stars: 3, arch: "FBCADE", leader: 0 }
 }
+
+test "a journal takes another's better crossings, and keeps its own arches, leaders and ties" {
+  var ours = json.decode<Journal>(`{"at":2,"scores":[[4,{"margin":9,"stars":1}]]}`)
+  ours.keep(2, "FB", 1)
+  for number in [1, 2, 3, 5] { ours.record(number, "A", 0, 9, 54) }
+  var theirs = Journal {}
+  for (number, margin) in [(1, 8), (2, 9), (3, 10), (4, 9), (6, 0)] {
+    theirs.keep(number, "B", 2)
+    theirs.record(number, "B", 2, margin, 54)
+  }
+
+  merged = ours.with_bests_of(theirs)
+  expect [1, 2, 3, 4, 5, 6].map(number => merged.scores[number].arch else "").join("") == "AABBAB"
+  expect merged == Journal { ..ours, scores: merged.scores } and merged.scores[3].leader == 2
+}

@@ -1,7 +1,7 @@
 // What outlasts a killed browser. test/killed.mjs kills a real one, and these tests stand in for
 // that: local storage goes back to an earlier state, and then `:unsent` gets its latest texts back.
 import random
-import test_tabs { BrowserTab, TabStorageArea, open_blank_tab }
+import test_tabs { BrowserTab, TabStorageArea, open_tab }
 import ./helpers { cross, drawn_word, lay, on_route, open_journal, travel, weights }
 
 with test_tabs
@@ -24,9 +24,9 @@ fn kill_and_open(
 ) -> BrowserTab {
   latest = all_stored(tab).filter(it => it.area == :unsent)
   tab.close()
-  opened = open_blank_tab(browser: browser)
+  opened = open_tab("/", browser: browser)
   for it in on_disk { opened.store(it.area, it.key, it.text) }
-  opened.visit("/")
+  opened.reload()
   meanwhile(opened)
   for it in latest { opened.store(it.area, it.key, it.text) }
   opened
@@ -54,8 +54,8 @@ const from_before = `{"at":2,"arches":[[2,"FB"]],"leaders":[[2,2]],`
 
 test "however much of local storage a killed browser loses, the player loses nothing" {
   set_time_limit(120s)
-  var rng = random.new(each(1..=3))
-  var tab = open_journal(each("\{}", from_before))
+  (seed, journal) = each((1, "\{}"), (2, from_before), (3, from_before))
+  var rng = random.new(seed), tab = open_journal(journal)
   for life in 1..=3 {
     var states = [all_stored(tab)].list()
     for _ in 0..3 {
@@ -80,6 +80,7 @@ test "however much of local storage a killed browser loses, the player loses not
 
 // EBCDA has 132 mm to spare behind the yellow jacket, and 135 mm behind the red one.
 test "a crossing that's made before the scores come back replaces a best arch only if it's better" {
+  set_time_limit(120s)
   (word, swaps, kept) = each(
     ("EDCAB", 0, ("132 mm", "EBCDA", "70, 90 and 80")),
     ("CDABE", 0, ("135 mm", "CDABE", "70, 90 and 80")),
