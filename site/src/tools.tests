@@ -1,5 +1,5 @@
 import test_tabs { css, open_tab, role }
-import ./helpers { dot, drawn_word, lay, travel }
+import ./helpers { dot, drawn_word, lay, open_at, travel, weights }
 import ./spot
 
 with test_tabs
@@ -108,4 +108,20 @@ test "each crevasse says what it has to carry" {
   travel(tab, 7)
   expect tab.texts(css(".loads"))
     == ["Climbers of 100, 150 and 120 kg, 1.2 m apart, on 32 cm of snow"]
+}
+
+test "Undo goes back to the arrival after a thousand changes, and Redo goes all the way forward" {
+  set_time_limit(10m)
+  tab = open_at(2, "FDACEB")
+  tab.click("Clear the arch")
+  for _ in 0..1000 { tab.press("l") }
+  for (button, key, word, listed) in [
+    ("Undo", "ctrl+z", "FDACEB", "70, 90 and 80"),
+    ("Redo", "ctrl+shift+z", "", "90, 80 and 70"),
+  ] {
+    for _ in 0..1000 { tab.press(key) }
+    expect tab.is_enabled(button)
+    tab.click(button)
+    expect (drawn_word(tab), weights(tab)) == (word, listed) and tab.is_disabled(button)
+  }
 }
