@@ -18,7 +18,7 @@ It's a web page of HTML and SVG, written in Stet, whose pages are experimental. 
 4. **Swap the leader,** since it matters where the heaviest walks. Swap leader sends the first climber to the back of the rope, and the other two move up.
 5. **Ask for a nudge,** if you're stuck. Nudge says how many changes your own arch is from a crossing, or from another star, and marks a wedge. Show me says the change and outlines the arch that it would make, and Do it makes it.
 
-There are eight charted crevasses, and after them as many more as you like, each made from its number. At each, the browser keeps your latest arch and leader, and your best score with the arch and the leader that earned it, which Best arch brings back. Tabs that are at the same crevasse share its arch and its leader. Undo goes back as far as your arrival at the crevasse, the last reload or another tab's change. `?` lists the keys, of which only Undo and Redo repeat when they're held.
+There are eight charted crevasses, and after them as many more as you like, each made from its number. At each, the browser keeps your latest arch and leader, and your best score with the arch and the leader that earned it, which Best arch brings back. Tabs that are at the same crevasse share its arch and its leader. Undo goes back as far as your arrival at the crevasse, the last reload or another tab's change, however many changes that takes. `?` lists the keys, of which only Undo and Redo repeat when they're held.
 
 ## The rules
 

@@ -31,7 +31,8 @@ pub live order = @setup.order
 pub live leader = @setup.leader
 pub live crevasse = @puzzle.led_by(@leader)
 
-pub var history = undo.History<Setup>.new()
+// However many steps there are, none is forgotten.
+pub var history = undo.History<Setup>.new(max_steps: Size.largest())
 
 // This goes up whenever the arch or the leader becomes a different one.
 pub var version = 0
