@@ -1,6 +1,7 @@
 // What has to be in sight, on screens of several shapes.
 import test_tabs { BoundingBox, BrowserTab, css, open_blank_tab, wait }
-import ./helpers { drawn_word, lay_from_another_tab, open_journal, weights }
+import ./helpers { drawn_word, lay_from_another_tab, lead_from_another_tab, open_journal, weights }
+import ./lineup { Leader }
 
 with test_tabs
 
@@ -188,4 +189,45 @@ test "Swap leader isn't under the toast that a hint shows" {
   tab.press("h")
   wait(1s)
   expect_apart(tab, screen, ".swap, .toast", 2)
+}
+
+fn screens(sizes: [(Int, Int)]) -> List<Screen> {
+  sizes.map(((width, height)) => Screen { width, height })
+}
+
+test "on a short screen, a card's cross and Swap leader can be tapped, and there's a picture" {
+  set_time_limit(120s)
+  screen = each(screens([(640, 280), (640, 300), (427, 200)]))
+  tab = open_phone(screen, `{"at":8,"arches":[[8,"IdFaEBHCG"]]}`)
+  expect tab.bounding_box(css(".scene")).height >= 100.0
+  tab.tap("Take out G")
+  expect drawn_word(tab) == "IdFaEBHC" and tab.is_visible("Send the climbers")
+  tab.tap("Swap leader")
+  expect weights(tab) == "90, 80 and 70"
+}
+
+test "on a short screen, there's room for the sentence that says how a crossing went" {
+  set_time_limit(120s)
+  screen = each(screens([(640, 320), (800, 280), (667, 331)]))
+  tab = open_phone(screen, `{"at":2}`)
+  for (word, leader, said) in [
+    ("FDACEB", 1, "At its tightest, the line had 6 mm of snow to spare. Another star takes 22 mm."),
+    ("FEADCB", 0, "Their weight opened it at the near ledge, E–A, D–C and the far ledge."),
+  ] {
+    lay_from_another_tab(tab, 2, word)
+    lead_from_another_tab(tab, 2, Leader(leader))
+    for key in ["s", "s"] { tab.press(key) }
+
+    // Each takes at least two lines of 15 px.
+    box = tab.bounding_box(css(".advice", text: said))
+    expect box.height >= 30.0
+    expect not tab.bounding_boxes(css(".replay, .buttons, .bench")).any(it => it.overlaps(box))
+  }
+}
+
+test "on a phone either way up, the widest arch, its cards, the checks and the buttons are in sight" {
+  screen = each(screens([(844, 390), (390, 844)]))
+  tab = open_phone(screen, `{"at":8,"arches":[[8,"IdFaEBHCG"]]}`)
+  expect_in_the_clear(tab, screen, 9)
+  expect_apart(tab, screen, ".swap, .sortable-row, .checks > div, .advice, .buttons button", 15)
 }
