@@ -47,13 +47,19 @@ export async function launch(site, profile = newProfile()) {
   child.stdio[4].setEncoding('utf8').on('error', () => {}).on('data', text => {
     const messages = (unread + text).split('\0')
     unread = messages.pop()
-    for (const reply of messages.map(it => JSON.parse(it))) waiting.get(reply.id)?.(reply)
+    for (const reply of messages.map(it => JSON.parse(it))) waiting.get(reply.id ?? reply.method)?.(reply)
   })
+
+  // Waits for the reply that has this id, or for the event that has this name.
+  const hear = key => Promise.race([
+    new Promise(resolve => waiting.set(key, resolve)),
+    sleep(30_000, { error: { message: 'no answer' } }, { ref: false }),
+  ])
 
   async function call(method, params, sessionId) {
     const id = ++lastId
     child.stdio[3].write(JSON.stringify({ id, method, params, sessionId }) + '\0')
-    const { result, error } = await new Promise(resolve => waiting.set(id, resolve))
+    const { result, error } = await hear(id)
     if (error) throw new Error(`${method}: ${error.message}`)
     return result
   }
@@ -67,40 +73,43 @@ export async function launch(site, profile = newProfile()) {
     async run(action, ...values) {
       const expression = `(${action})(...${JSON.stringify(values)})`
       const { result, exceptionDetails } =
-        await tab.send('Runtime.evaluate', { expression, awaitPromise: true, returnByValue: true })
+        await tab.send('Runtime.evaluate', { expression, returnByValue: true })
       if (exceptionDetails) throw new Error(result.description)
       return result.value
     },
 
     async until(condition, ...values) {
       for (const start = Date.now(); Date.now() - start < 30_000; await sleep(20)) {
-        if (await tab.run(condition, ...values).catch(() => false)) return
+        if (await tab.run(condition, ...values)) return
       }
 
       throw new Error(`never true: ${condition} of ${values}`)
     },
 
     async open() {
-      await tab.run(() => { window.isOldPage = true })
-      await tab.send('Page.navigate', { url: site })
-      await tab.until(() => !window.isOldPage && !!document.querySelector('.game'))
+      await Promise.all([hear('Page.loadEventFired'), tab.send('Page.navigate', { url: site })])
+      await tab.until(() => document.querySelector('.game') !== null)
     },
 
     // Presses the buttons that have these labels or ids, one after another.
     async press(...names) {
       for (const name of names) {
-        await tab.until(async name => {
+        await tab.until(name => {
           const button = [...document.querySelectorAll('button:enabled')]
             .find(it => it.id === name || (it.ariaLabel ?? it.textContent).trim() === name)
           button?.click()
-          await new Promise(requestAnimationFrame)
           return !!button
         }, name)
+
+        await sleep(30)
       }
     },
 
     texts: selector =>
       tab.run(selector => [...document.querySelectorAll(selector)].map(it => it.textContent), selector),
+
+    resize: (width, height) =>
+      tab.send('Emulation.setDeviceMetricsOverride', { width, height, deviceScaleFactor: 1, mobile: false }),
 
     async kill() {
       process.off('exit', killGroup)

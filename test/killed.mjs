@@ -8,7 +8,7 @@ const send = ['Send the climbers', 'Skip to the end']
 const adding = word => [...word].map(letter => `Add ${letter}`)
 
 async function expectLaid(tab, word, weights) {
-  assert.equal((await tab.texts('.arch-row text')).join(''), word)
+  await tab.until(word => [...document.querySelectorAll('.arch-row text')].map(it => it.textContent).join('') === word, word)
   assert.match((await tab.texts('.loads'))[0], new RegExp(weights))
 }
 
