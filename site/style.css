@@ -42,7 +42,7 @@ body { background: var(--night); color: var(--ink) }
 .game { display: grid; grid-template: auto minmax(10.2rem, 1fr) auto / minmax(0, 1fr); min-height: 100dvh; overflow: clip }
 
 /* The scenery spills out of the stage, and the header and the bench are drawn over it. */
-.stage { position: relative }
+.stage { position: relative; min-height: 100px }
 .game > header { position: relative; z-index: 1; display: grid; grid-template: "title tools" auto "title swap" 1fr / auto max-content; gap: 0.35rem 1rem; align-items: start; justify-content: space-between; padding: 1rem 1.5rem 0; pointer-events: none }
 .game > header > * { pointer-events: auto }
 .game > header hgroup { grid-area: title; display: grid; gap: 0.1rem; text-shadow: 0 1px 3px var(--zenith), 0 0 12px var(--zenith) }
@@ -84,9 +84,10 @@ dialog header h2 { margin: 0; font: 600 1.6rem var(--font-heading) }
   .toasts { --toasts-inset: 7.2rem 1rem auto auto }
 }
 
-/* On a phone on its side nothing scrolls: the panel is beside the picture, and the cards are below. */
-@media (max-height: 540px) and (orientation: landscape) {
-  .game { --heading-overlap: 0px; --swap-room: 4rem; grid-template: "head head" auto "stage panel" minmax(0, 1fr) "bench bench" auto / minmax(0, 1fr) clamp(14rem, 32vw, 19rem); height: 100dvh }
+/* On a phone on its side, the panel is beside the picture, and the cards are below. No row is squeezed,
+   so the page scrolls if they don't all fit. */
+@media (max-height: 540px) and (orientation: landscape) and (min-width: 480px) {
+  .game { --heading-overlap: 0px; --swap-room: 4rem; grid-template: "head head" auto "stage panel" 1fr "bench bench" auto / minmax(0, 1fr) clamp(14rem, 32vw, 19rem) }
   .game > header { grid-area: head; display: flex; gap: 0.5rem; padding: 0.3rem 0.6rem }
   .game > header hgroup { display: flex; flex-wrap: wrap; gap: 0 0.6rem; align-items: baseline; line-height: 1.25 }
   .game > header h1 { position: absolute; clip-path: inset(50%) }
@@ -103,6 +104,6 @@ dialog header h2 { margin: 0; font: 600 1.6rem var(--font-heading) }
   .toasts { --toasts-inset: 0.3rem auto auto 4.3rem }
 }
 
-@media (max-height: 540px) and (orientation: landscape) and (max-width: 639px) {
+@media (max-height: 540px) and (orientation: landscape) and (480px <= width <= 639px) {
   .game > header p:not(.loads) { display: none }
 }

@@ -8,7 +8,7 @@ section :global(.sortable-row) { position: relative; display: block; width: calc
 section :global(.sortable-row:hover) { border-color: var(--faint) }
 .arch-row :global(.sortable-row) { background: #22376e }
 
-section :global(.sortable-handle), .take-out { position: absolute; top: 0; z-index: 1; display: grid; place-items: center; width: 1.6rem; height: 1.5rem; min-width: 0; min-height: 0; margin: 0; padding: 0; color: var(--faint) }
+section :global(.sortable-handle), .take-out { position: absolute; top: 0; z-index: 1; display: grid; place-items: center; width: min(1.6rem, 50%); height: 1.5rem; min-width: 0; min-height: 0; margin: 0; padding: 0; color: var(--faint) }
 section :global(.sortable-handle) { left: 0; padding: 0.2rem 0.45rem; opacity: 0.6 }
 .take-out { right: 0 }
 .take-out:hover { color: var(--blame) }
@@ -36,7 +36,7 @@ section :global(.sortable-handle) { left: 0; padding: 0.2rem 0.45rem; opacity: 0
 }
 
 /* On a phone on its side, each row has room for nine cards, and its name is at its left. */
-@media (max-height: 540px) and (orientation: landscape) {
+@media (max-height: 540px) and (orientation: landscape) and (min-width: 480px) {
   .bench { gap: 0.25rem }
   section { display: grid; grid-template-columns: auto minmax(0, 1fr); gap: 0.2rem }
   h3 { justify-content: center; margin: 0; font-size: 0.65rem; writing-mode: vertical-rl; rotate: 180deg; align-items: center }

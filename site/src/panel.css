@@ -7,7 +7,7 @@
 .checks small { color: var(--faint) }
 .checks > .met { border-color: var(--mint) }
 .met b, .met dt { color: var(--mint) }
-.advice { flex: 1; min-height: 2.7em; margin: 0; line-height: 1.35 }
+.advice { flex: 1 0 auto; min-height: 2.7em; margin: 0; line-height: 1.35 }
 .buttons { display: flex; gap: 0.5rem }
 .buttons > :last-child { flex: 1 }
 .buttons button { min-height: 2.5rem; font-size: 1rem; font-weight: 700 }
@@ -27,22 +27,22 @@
   .advice { font-size: 0.85rem }
 }
 
-/* On a phone on its side, the advice gives way, so that the checks and the button don't. */
-@media (max-height: 540px) and (orientation: landscape) {
+/* On a phone on its side, the advice keeps room for three lines, so that the cards below hold still. */
+@media (max-height: 540px) and (orientation: landscape) and (min-width: 480px) {
   .panel { gap: 0.25rem; min-height: 0 }
   .checks { gap: 0.3rem }
   .checks > div { padding: 0.2rem 0.5rem }
   .checks dd { display: grid; gap: 0 }
   .checks b, .verdict { font-size: 1.05rem }
   .checks small { font-size: 0.7rem; line-height: 1.2 }
-  .advice { min-height: 0; overflow-y: auto; font-size: 0.75rem; line-height: 1.25 }
+  .advice { min-height: 3lh; font-size: 0.75rem; line-height: 1.25 }
   .buttons button { height: 2.25rem; min-height: 0; padding-inline: 0.5rem; font-size: 0.8rem }
   .buttons { gap: 0.3rem }
 }
 
-/* On the smallest of those, the checks close up to make room for a nudge. */
-@media (max-height: 360px) and (orientation: landscape) {
-  .panel:has(:global(.nudge.on)) { gap: 0.15rem; padding-block: 0.2rem }
-  .panel:has(:global(.nudge.on)) .checks > div { padding-block: 0.05rem }
-  .panel:has(:global(.nudge.on)) .checks :is(dt, b) { font-size: 0.75rem; line-height: 1.1 }
+/* On the smallest of those, the checks close up. */
+@media (max-height: 360px) and (orientation: landscape) and (min-width: 480px) {
+  .panel { gap: 0.15rem; padding-block: 0.2rem }
+  .checks > div { padding-block: 0.05rem }
+  .checks :is(dt, b) { font-size: 0.75rem; line-height: 1.1 }
 }

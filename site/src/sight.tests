@@ -116,10 +116,16 @@ test "on a phone, the arch, its outline, the checks, the cards and a nudge are i
   screen = each(phones)
   tab = open_phone(screen, `{"at":8}`)
   tab.set_reduced_motion(true)
+
+  // The smallest has no room for a nudge beside the whole of the advice, so its pile is scrolled
+  // to.
+  page = Screen { ..screen, height: max(screen.height, 350) }
   for _ in 0..21 {
     tab.tap(css("#nudge"))
     wait(50ms)
-    expect_apart(tab, screen, ".checks > div, .advice, .nudge, .buttons button, .sortable-row", 15)
+    panel = ".checks > div, .advice, .nudge, .buttons button"
+    expect_apart(tab, page, "{panel}, .sortable-row", 15)
+    expect_apart(tab, screen, "{panel}, .arch-row .sortable-row", 6 + drawn_word(tab).size)
     expect tab.bounding_box(css(".advice")).height >= 15.0
     if drawn_word(tab) != "" { expect_in_the_clear(tab, screen, drawn_word(tab).size) }
     if tab.is_visible("Do it") { expect_outline_in_the_clear(tab, screen) }

@@ -2,7 +2,7 @@
 .swap { border: 1px solid var(--edge) }
 
 /* On a phone, a button that has words does without its icon, so that they all fit in a row. */
-@media (max-width: 559px), (max-height: 540px) and (orientation: landscape) {
+@media (max-width: 559px), (max-height: 540px) and (orientation: landscape) and (min-width: 480px) {
   .tools { gap: 0.25rem }
   .tools > button { min-width: 0; padding-inline: 0.4rem; font-size: 0.85rem }
   .tools > .icon { width: 2.1rem }
@@ -10,7 +10,7 @@
 }
 
 /* On a small screen, Swap leader has a word on each line, and no icon. */
-@media (max-width: 899px), (max-height: 540px) and (orientation: landscape) {
+@media (max-width: 899px), (max-height: 540px) and (orientation: landscape) and (min-width: 480px) {
   .swap { width: 3.4rem; min-width: 0; height: 2.4rem; min-height: 0; padding: 0; font-size: 0.8rem; line-height: 1.1; white-space: normal }
   .swap :global(svg) { display: none }
 }
