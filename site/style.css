@@ -107,3 +107,18 @@ dialog header h2 { margin: 0; font: 600 1.6rem var(--font-heading) }
 @media (max-height: 540px) and (orientation: landscape) and (480px <= width <= 639px) {
   .game > header p:not(.loads) { display: none }
 }
+
+/* A toast lies over the picture's sky, or its chasm if that's short, since neither has a button.
+   It scrolls with the picture, which takes overriding the widget's own style attribute. */
+@supports (anchor-name: --picture) {
+  .stage { anchor-name: --picture }
+  .toasts { --right: calc(anchor(--picture right) + 0.6rem); --toasts-inset: calc(anchor(--picture top) + 0.3rem) var(--right) auto auto; max-width: calc(anchor-size(--picture width) - 1.2rem); position: absolute !important }
+
+  @media (max-height: 540px) and (orientation: landscape) and (min-width: 480px) {
+    .toasts { --toasts-inset: auto var(--right) calc(anchor(--picture bottom) + 0.2rem) auto }
+    .toast { padding-block: 0.15rem; font-size: 0.75rem; line-height: 1.25 }
+  }
+}
+
+/* They all say the same, so one will do, and the Undo that it speaks of can't be used in a dialog. */
+.toast:not(:last-child), dialog .toast { display: none }
