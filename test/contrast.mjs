@@ -1,13 +1,13 @@
 #!/usr/bin/env node
-// Measures the contrast of buttons' labels, with the pointer on them and off them.
+// Measures the contrast of every enabled button's label, with the pointer on it and off it.
 import assert from 'node:assert/strict'
 import { launch, serve } from './chromium.mjs'
-import { failToSave } from './states.mjs'
+import { states } from './states.mjs'
 
 // This runs in the page, and returns the least contrast of any word or icon on a button.
 function contrastOf(selector, index) {
   const button = document.querySelectorAll(selector)[index]
-  for (const it of document.getAnimations()) if (it instanceof CSSTransition) it.finish()
+  for (const it of document.getAnimations()) if (it.effect.getTiming().iterations === 1) it.finish()
 
   // A canvas does the mixing, since it reads every way of writing a color.
   const pen = new OffscreenCanvas(1, 1).getContext('2d', { willReadFrequently: true })
@@ -62,9 +62,16 @@ async function findFaint(tab, selector) {
 
 const tab = await launch(await serve())
 await tab.resize(1280, 800)
-await failToSave(tab)
+const faint = new Set()
+for await (const _ of states(tab)) {
+  const within = (await tab.texts('dialog[open]')).length > 0 ? 'dialog[open]' : 'body'
+  for (const it of await findFaint(tab, `${within} button:enabled:not([aria-disabled=true])`)) faint.add(it)
+}
+
+assert.deepEqual([...faint], [])
+
+// The last of those states is a failed save.
 assert.deepEqual(await tab.texts('[role=alert] button'), ['Dismiss'])
-assert.deepEqual(await findFaint(tab, '[role=alert] button'), [])
 await tab.press('Dismiss')
 await tab.until(() => !document.body.textContent.includes("couldn't be saved"))
 await tab.kill()

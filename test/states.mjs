@@ -35,15 +35,11 @@ export async function* states(tab) {
   await tab.press('Hint', 'Undo', 'Hint', 'Undo', 'Hint')
   await tab.run(() => document.querySelector('.toast:last-child button').focus())
   yield 'toasts'
-  await failToSave(tab)
-  yield 'a failed save'
-}
-
-export async function failToSave(tab) {
   await open(tab, 2, 'FBCAD')
   await tab.run(fillStorage)
   await tab.press('Add E')
   await tab.until(() => document.querySelector('[role=alert] button') !== null)
+  yield 'a failed save'
 }
 
 function fillStorage() {
