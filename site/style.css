@@ -74,7 +74,7 @@ body { background: var(--night); color: var(--ink) }
   .dock { grid-template-columns: minmax(0, 1fr); gap: 0.6rem; padding: 0.6rem 0.9rem 0.7rem }
 }
 
-button:not(.primary, .plain, .ghost, .sortable-handle) { background: var(--panel); border-color: var(--edge) }
+button:not(.primary, .plain, .ghost, .sortable-handle) { color: var(--ink); background: var(--panel); border-color: var(--edge) }
 button:not(.primary, .plain, .ghost, .sortable-handle):hover { background: var(--edge) }
 dialog header { display: flex; align-items: center; justify-content: space-between }
 dialog header h2 { margin: 0; font: 600 1.6rem var(--font-heading) }

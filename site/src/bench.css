@@ -9,9 +9,9 @@ section :global(.sortable-row:hover) { border-color: var(--faint) }
 .arch-row :global(.sortable-row) { background: #22376e }
 
 section :global(.sortable-handle), .take-out { position: absolute; top: 0; z-index: 1; display: grid; place-items: center; width: min(1.6rem, 50%); height: 1.5rem; min-width: 0; min-height: 0; margin: 0; padding: 0; color: var(--faint) }
-section :global(.sortable-handle) { left: 0; padding: 0.2rem 0.45rem; opacity: 0.6 }
+section :global(.sortable-handle) { left: 0; padding: 0.2rem 0.45rem }
 .take-out { right: 0 }
-.take-out:hover { color: var(--blame) }
+.take-out:hover { color: color-mix(in srgb, var(--blame) 60%, white) }
 
 .wedge-card { display: grid; align-content: end; justify-items: center; gap: 0.1rem; width: 100%; height: 100%; padding: 0 0 0.25rem; border-radius: inherit; cursor: pointer }
 .wedge-card { border-inline: 3px solid transparent }

@@ -9,7 +9,7 @@ small { color: var(--faint) }
 .stop-name { display: grid; flex: 1 }
 .stop-score { display: grid; justify-items: end }
 
-.star-row { display: inline-flex; gap: 0.1em; color: #4a5f96 }
+.star-row { display: inline-flex; gap: 0.1em; color: #7187bd }
 .star-row > span { display: flex }
 .earned { color: var(--amber) }
 .earned :global(svg) { fill: currentColor }
