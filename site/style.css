@@ -122,3 +122,8 @@ dialog header h2 { margin: 0; font: 600 1.6rem var(--font-heading) }
 
 /* They all say the same, so one will do, and the Undo that it speaks of can't be used in a dialog. */
 .toast:not(:last-child), dialog .toast { display: none }
+
+/* The notice of a failed save has a row of its own at the page's foot, so that it covers nothing. */
+.notices { z-index: 1; grid-column: 1 / -1; padding: 0.25rem 0.9rem; font-size: 0.85rem; font-weight: 700; color: var(--night); background: var(--amber) }
+.notices > * { display: flex; gap: 0.8rem; align-items: center; justify-content: center }
+.notices button { flex: none }

@@ -1,3 +1,4 @@
+import notices { Notices }
 import widgets/toasts
 import widgets/tooltips
 import ./bench { Bench }
@@ -24,6 +25,7 @@ view Page() {
     </header>
     <div class="stage"><Scene/></div>
     <div class="dock"><Bench/><Panel/></div>
+    <Notices status class="notices"/>
     <tools.Dialogs/>
     <toasts.ToastList/>
     <tooltips.Tooltips/>

@@ -105,6 +105,15 @@ test "play goes on while nothing can be saved, and is saved once there's room" {
   expect drawn_word(tab) == "CDABE"
 }
 
+test "a failed save has one notice, which isn't repeated once it's dismissed" {
+  tab = open_tab("/")
+  tab.set_storage_full(true)
+  tab.click("Add B")
+  expect tab.texts(css(".notices")) == ["Your changes couldn't be saved on this device. Dismiss"]
+  for control in ["Dismiss", "Add E", "Swap leader"] { tab.click(control) }
+  expect not tab.is_visible("Dismiss") and drawn_word(tab) == "CDABE"
+}
+
 test "a tab that was left open doesn't erase the arch that another has built" {
   (idle, busy) = (open_tab("/"), open_tab("/"))
   idle.click("Flip D")
