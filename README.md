@@ -4,11 +4,11 @@ Three roped climbers have a pile of sawn snow wedges and a crevasse in their way
 
 It's a web page of HTML and SVG, written in Stet, whose pages are experimental. It has been tried only in Chromium.
 
-    stet run --watch    # serves it at http://127.0.0.1:8080, and needs Node 22.15 or later
-    stet test           # runs the tests, some of them in Chromium
-    stet prove          # proves the claims
-    slow/every-arch.sh  # tests every arch that lands on the map behind each leader, in about 8 minutes
-    stet release        # writes the site to site/dist
+    stet run --watch     # serves it at http://127.0.0.1:8080, and needs Node 22.15 or later
+    stet test --scripts  # runs the tests and the scripts in test/, some of them in Chromium
+    stet prove           # proves the claims
+    slow/every-arch.sh   # tests every arch that lands on the map behind each leader, in about 8 minutes
+    stet release         # writes the site to site/dist
 
 ## Playing
 
@@ -32,6 +32,8 @@ There are eight charted crevasses, and after them as many more as you like, each
 - **Scores, best arches, latest arches and leaders that are five seconds old survive a killed browser.** They may come back a moment after the page opens, and it may open at an earlier crevasse.
 - **A tab that slept doesn't erase another's arch.** Each control changes the newest saved arch and leader, as it would in a tab that was awake. So Clear, Hint and Best arch still replace that arch, and Undo brings it back.
 - **A block that's put down where it was picked up changes nothing.**
+- **No control covers another,** on any screen from 320 px wide and 200 px high. Each can be reached, the panel's sentences can be read whole, and the picture is at least 100 px high. Where that can't all fit, the page scrolls.
+- **The label of every enabled button has a contrast of at least 4.5 to 1,** under the pointer too.
 - **A nudge's count is the true fewest.** Doing as it says that many times gives an arch that, sent, earns more stars here.
 - **A nudge never speaks of an earlier arch, leader, score or crevasse.**
 - **Until Do it, a nudge changes nothing that's saved.**
@@ -47,7 +49,9 @@ The brief leaves the rest open, and these were decided here.
 - A first or a better crossing is kept with its arch, flips included, and its leader. A crevasse has one score, whoever led. A tie, a worse crossing or a collapse changes none of that.
 - A score from an older journal has no arch until a crossing ties or beats it, and then has that crossing's arch, leader and stars. A kept arch that was written by hand is read as a latest arch is, skipping whatever isn't a wedge or names one twice.
 - Best arch is one change like any other: it's saved, it calls the climbers back, and Undo reverses it. It sends nobody, and is disabled when no arch is kept or that arch is already laid with its leader in front.
-- The view pulls back to keep every block and a nudge's outline on the screen, and clear of the heading and the cards, until the arch falls. It holds still while a block is dragged in the picture, and makes room at the drop. On a phone on its side, the arch, both checks and the button to send stay in sight of every card.
+- The view pulls back to keep every block and a nudge's outline on the screen, and clear of the heading and the cards, until the arch falls. It holds still while a block is dragged in the picture, and makes room at the drop.
+- At 844 by 390 and 390 by 844, the arch, every card, both checks, Swap leader and the button to send are in sight together. A short screen that's at least 480 px wide has the panel beside the picture, and a narrower one has it below the cards.
+- A hint's toast lies over the picture, and the notice of a failed save has a row at the foot of the page, so that neither covers a button.
 - A finger picks a block up by resting on it, and a mouse by moving it. It stays in its place while the pointer is within 6 px of where it was pressed, whichever part of it is held.
 - A wedge that's still in hand when you go to another crevasse is left behind.
 - The journal is in local storage, where older versions of the page kept it and still find it. Each save also makes a copy that outlasts a killed browser, and that copy is used only when local storage has fallen behind it.
@@ -81,11 +85,18 @@ The brief leaves the rest open, and these were decided here.
 - A few collapses fold by less than 1°, or have a hinge where the dashed line is over 2 cm inside the snow.
 - At some uncharted crevasses, such as 14, 17 and 29, every arch that lands stands.
 - Blocks never slide or crush, however hard or aslant the line presses.
+- The page scrolls on a screen that's too short for it. A phone on its side needs from 305 to 405 px of height, by its width and by what the panel says. Under 480 px wide it needs up to 825 px, so on a short screen the picture and the cards aren't in sight together.
+- In a browser that has no CSS anchor positioning, a hint's toast can lie over the tools for its five seconds.
+- In forced colors, only the picture and the words show the hinges.
+- A journal that can't be read opens as a new game, unannounced.
+- Once the notice of a failed save is dismissed, it isn't repeated while saves keep failing.
+- A reload opens the crevasse that any tab went to last.
 - Two tabs that save within a few milliseconds can lose one change.
 - After a killed browser, a change that's made in the moment before the journal comes back is dropped, unless it's a better score.
-- A tab that still has the page from before leaders could be swapped drops them all when it saves, those of the best arches too.
+- A rollback to the page from before leaders could be swapped drops them all when it saves, those of the best arches too. So can a tab that still has that page.
 - The snow to spare is searched for in whole millimeters, and can come out 3 or 4 mm short.
 - Any other change than the one advised may take a new search. On a desktop that's up to a second or two at the largest of the first 1,500 crevasses, and it hasn't been timed on a real phone.
+- A nudge waits for as long as the download of its worker stalls.
 - A nudge doesn't mention that a swap would be quicker than its changes.
 - A nudge goes by the stars that the route shows. If a score that was written by hand has more snow than its stars call for, a crossing with less can earn more stars and still not replace it.
 
@@ -136,6 +147,7 @@ So a nudge's count is proved to be the fewest only among the listed arches, at t
 
 - An arch that's written as a word, to be saved, reads back the same.
 - Keeping the latest arch and leader at one crevasse changes no other crevasse's, and no score.
+- When the copy takes over from a journal that has fallen behind, its arches and leaders are kept, and each crevasse has the better of the two scores, with its arch and leader. A tie leaves the copy's best arch. That it takes over at the right time is only tested.
 - Before a control saves the latest arch and leader, it calls the step that catches up with other tabs. What that step does isn't proved, so it's only tested that a tab never erases another's arch or score.
 
 A very large crevasse number can't overflow a sum in the files game, scenery, uncharted, panel and route. In the others, that's only tested.
@@ -162,8 +174,10 @@ site/src/plain.tests works out the same arches in a second way, in floating poin
 - **Who's shown leading.** Tests read back the heading, and each climber's place, jacket and pack, after each swap. The heading is marked for a screen reader to announce, but no real one has been tried.
 - **Everything else that's drawn or said.** Tests read back the line, the blocks, the climbers, the chart and the hinges' marks, which are the only dots in a collapse. After every event in a test, the crossing that's shown has to be of the arch and the order that are shown.
 - **What's in sight.** Generated arches are inside the view, and a few extreme ones are measured in Chromium on screens of several shapes. That the letters by a dashed line are easy to read was judged by eye, and tests only check that they're drawn over it.
+- **That nothing covers a control, and that labels can be read.** test/layout.mjs measures eleven states of the page at 77 sizes, and test/contrast.mjs each enabled button's colors in those states. A card's handle and cross count as parts of it, and only a dialog's own controls count while it's open.
+- **Surviving a killed browser.** test/killed.mjs kills a real Chromium five seconds after play. Other tests take local storage back to drawn points of drawn play, and cross before the copy has come back.
 - **The scores that the page saves.** After every event in a test, a finished crossing has to be in the journal with its own crevasse's stars, unless a better one is. Tests end a crossing in each way that there is, and at crevasses 1 to 9 they send kept arches again and compare the scores. At crevasse 2 they do so with a kept leader too.
-- **Clicking, dragging by mouse and by finger, the keys, Undo and saving.** After every event in a test, the arch and the leader that are shown have to be those that are saved. The tests include random play against a model, two tabs at once, each control in a tab that slept, held keys, leaving with a wedge in hand, full storage, and journals that were written by hand. The fingers are Chromium's simulated ones, and not a real phone's.
+- **Clicking, dragging by mouse and by finger, the keys, Undo and saving.** After every event in a test, the arch and the leader that are shown have to be those that are saved. The tests include random play against a model, two tabs at once, each control in a tab that slept, held keys, blocks that are put down where they were picked up, 1,001 steps of Undo, leaving with a wedge in hand, full storage, and journals that were written by hand. The fingers are Chromium's simulated ones, and not a real phone's.
 
 ## The code
 
@@ -175,8 +189,8 @@ It's all in site/src.
 | Finding a nudge | changes (counting them, with its proof in shortest), landings (the arches that land) and scout (the nearest that will do) |
 | The puzzles | charted and uncharted |
 | Where things are drawn | spot, walk and fall |
-| The state | game, plan (a drag that's under way), attempt (a crossing that's being played) and nudge |
+| The state | game, saving (the journal and its copy), plan (a drag that's under way), attempt (a crossing that's being played) and nudge |
 | The picture | scene, scenery, blocks, forces, wreck, party and climbers |
 | The controls | app, bench, panel, nudging, replay, tools, route, help and words |
 
-The page uses Stet's look, sortable, undo, dialog, shortcuts, toasts, tooltips and icons. It leaves out extra/zoomable, since the view fits the arch by itself and a drag there moves a block.
+The page uses Stet's look, sortable, undo, dialog, shortcuts, toasts, notices, tooltips and icons. It leaves out extra/zoomable, since the view fits the arch by itself and a drag there moves a block.
