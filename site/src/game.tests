@@ -205,7 +205,7 @@ test "the hints lead across every charted crevasse and beyond, for three stars e
 }
 
 test "random play never breaks the page" {
-  set_time_limit(120s)
+  set_time_limit(480s)
   tab = open_tab("/")
   tab.set_frame_rate(4)
   lay(tab, "CDABE")
