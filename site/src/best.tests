@@ -1,6 +1,8 @@
 // Keeping the arch that earned the best score, and laying it again.
 import test_tabs { BrowserTab, css, open_blank_tab, open_tab, wait }
-import ./helpers { advice, cross, drawn_word, feet, lay, on_route, open_journal, pile, travel }
+import ./helpers {
+  advice, cross, drawn_word, feet, lay, on_route, open_journal, pile, send, travel,
+}
 
 with test_tabs
 
@@ -27,8 +29,7 @@ test "the best arch outlasts a worse one and a reload, and is laid as one change
   expect drawn_word(tab) == "" and tab.is_enabled("Best arch")
   tab.click("Redo")
   expect drawn_word(tab) == "FBaDeC"
-  tab.click("Send the climbers")
-  tab.click("Skip to the end")
+  send(tab)
   expect advice(tab).starts_with("At its tightest, the line had 64 mm")
 }
 

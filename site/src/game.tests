@@ -1,6 +1,6 @@
 import json
 import test_tabs { BrowserTab, becomes_true, css, open_blank_tab, open_tab, wait }
-import ./helpers { advice, cross, drawn_word, lay, pile, travel }
+import ./helpers { advice, cross, drawn_word, lay, pile, send, travel }
 import ./journal { Journal, Score }
 
 with test_tabs
@@ -156,8 +156,7 @@ test "the crevasse with the largest number can be crossed, and leads back to the
   tab.reload()
   expect tab.texts(css("header .count")) == ["9223372036854775807"]
   while tab.is_enabled("Hint") { tab.press("h") }
-  tab.click("Send the climbers")
-  tab.click("Skip to the end")
+  send(tab)
   tab.click("Next crevasse")
   expect tab.texts(css("header h2")) == ["1 The Doorstep"]
   tab.reload()
@@ -193,8 +192,7 @@ test "the hints lead across every charted crevasse and beyond, for three stars e
   tab = open_tab("/")
   for _ in 1..=9 {
     while tab.is_enabled("Hint") { tab.press("h") }
-    tab.click("Send the climbers")
-    tab.click("Skip to the end")
+    send(tab)
     tab.click("Next crevasse")
   }
 

@@ -47,10 +47,26 @@ pub fn travel(tab: BrowserTab, number: Int) {
   tab.click(css("#stop-{number}"))
 }
 
+// A click or a tap scrolls its button into sight, and a key doesn't.
+pub type Device = mouse | finger | keys
+
+// Sends the climbers and skips to the end. Returns what the page says of a crossing that stood, or
+// else "It hinged open".
+pub fn send(tab: BrowserTab, by: Device = :mouse) -> ignorable Text {
+  for button in ["Send the climbers", "Skip to the end"] {
+    match by {
+      :mouse => tab.click(button)
+      :finger => tab.tap(button)
+      :keys => tab.press("s")
+    }
+  }
+
+  if tab.is_visible("It hinged open") { "It hinged open" } else { advice(tab) }
+}
+
 pub fn cross(tab: BrowserTab, word: Str) {
   lay(tab, word)
-  tab.click("Send the climbers")
-  tab.click("Skip to the end")
+  send(tab)
 }
 
 // The stars and the margin that the route shows for a crevasse, which has no margin until it's
@@ -137,10 +153,4 @@ pub fn on_the_rope(tab: BrowserTab) -> List<(Str, F64)> {
   [0, 1, 2]
     .sorted_by(climber => -feet(tab, climber).x.round().to_int_clamped(-9999, 9999))
     .map(climber => (jackets[climber], number_in(tab, css(".climber-{climber} .pack"), "width")))
-}
-
-// Sends the climbers, and returns what the page says at the end.
-pub fn outcome(tab: BrowserTab) -> Text {
-  for control in ["Send the climbers", "Skip to the end"] { tab.click(control) }
-  if tab.is_visible("It hinged open") { "It hinged open" } else { advice(tab) }
 }

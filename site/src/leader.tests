@@ -1,8 +1,7 @@
 // Choosing who leads.
 import test_tabs { BrowserTab, css, open_tab, wait }
 import ./helpers {
-  drawn_word, feet, lay, on_route, on_the_rope, open_at, open_journal, saved, outcome, travel,
-  weights,
+  drawn_word, feet, on_route, on_the_rope, open_at, open_journal, saved, send, travel, weights,
 }
 
 with test_tabs
@@ -18,7 +17,7 @@ test "the saved leader is first in the heading and the picture, and the stars ta
   tab = open_journal(`{"at":2,"arches":[[2,"FBCADE"]],"leaders":[[2,1]]}`)
   expect weights(tab) == "90, 80 and 70"
   expect on_the_rope(tab) == [("red", 18.5), ("green", 16.0), ("yellow", 13.5)]
-  expect outcome(tab) == stands(37, next_star: 44) and on_route(tab, 2) == (2, "37 mm")
+  expect send(tab) == stands(37, next_star: 44) and on_route(tab, 2) == (2, "37 mm")
 }
 
 test "Best arch brings back the leader too, in one change, and earns its score again" {
@@ -27,7 +26,7 @@ test "Best arch brings back the leader too, in one change, and earns its score a
   )
   tab.click("Best arch")
   expect (drawn_word(tab), weights(tab)) == ("FDACEB", "90, 80 and 70")
-  expect outcome(tab) == stands(6, next_star: 22) and tab.is_disabled("Best arch")
+  expect send(tab) == stands(6, next_star: 22) and tab.is_disabled("Best arch")
   tab.click("Undo")
   expect (drawn_word(tab), weights(tab)) == ("FB", "70, 90 and 80") and tab.is_disabled("Undo")
 }
@@ -36,9 +35,9 @@ test "an older journal's best arch is crossed in the first order, whoever was le
   tab = open_journal(
     `{"at":2,"arches":[[2,"BCEFAD"]],"leaders":[[2,1]],"scores":[[2,{"margin":7,"stars":1,"arch":"BCEFAD"}]]}`
   )
-  expect outcome(tab) == collapses
+  expect send(tab) == collapses
   tab.click("Best arch")
-  expect weights(tab) == "70, 90 and 80" and outcome(tab) == stands(7, next_star: 22)
+  expect weights(tab) == "70, 90 and 80" and send(tab) == stands(7, next_star: 22)
 }
 
 fn swap(tab: BrowserTab) { tab.click("Swap leader") }
@@ -71,33 +70,33 @@ test "a held L swaps once" {
 
 test "an arch that falls can stand behind another leader, and the route keeps that score" {
   tab = open_at(2, "FDACEB")
-  expect outcome(tab) == collapses
+  expect send(tab) == collapses
   swap(tab)
-  expect outcome(tab) == stands(6, next_star: 22) and tab.count(css(".verdict .earned")) == 1
+  expect send(tab) == stands(6, next_star: 22) and tab.count(css(".verdict .earned")) == 1
   swap(tab)
-  expect outcome(tab) == collapses and on_route(tab, 2) == (1, "6 mm")
+  expect send(tab) == collapses and on_route(tab, 2) == (1, "6 mm")
 
   // The arch is laid already, but not behind the leader who earned its score.
   tab.reload()
   tab.click("Best arch")
-  expect weights(tab) == "90, 80 and 70" and outcome(tab) == stands(6, next_star: 22)
+  expect weights(tab) == "90, 80 and 70" and send(tab) == stands(6, next_star: 22)
 }
 
 test "a crevasse has one score and the same stars, whoever leads" {
   tab = open_at(2, "FBCADE")
   swap(tab)
-  expect outcome(tab) == stands(37, next_star: 44) and on_route(tab, 2) == (2, "37 mm")
+  expect send(tab) == stands(37, next_star: 44) and on_route(tab, 2) == (2, "37 mm")
   for margin in [46, 54] {
     swap(tab)
-    expect outcome(tab) == stands(margin) and on_route(tab, 2) == (3, "{margin} mm")
+    expect send(tab) == stands(margin) and on_route(tab, 2) == (3, "{margin} mm")
   }
 }
 
 test "the party with heavy packs crosses with its heaviest in front" {
   tab = open_at(7, "FBAhGCI")
-  expect outcome(tab) == collapses
+  expect send(tab) == collapses
   swap(tab)
-  expect weights(tab) == "150, 120 and 100" and outcome(tab) == stands(16, next_star: 23)
+  expect weights(tab) == "150, 120 and 100" and send(tab) == stands(16, next_star: 23)
   expect on_route(tab, 7) == (1, "16 mm")
 }
 
@@ -111,9 +110,9 @@ test "a swap calls the climbers back with nothing scored, and Undo reverses it" 
   swap(tab)
   wait(30s)
   expect feet(tab, 1) == in_front and saved(tab).scores.is_empty()
-  expect outcome(tab) == collapses
+  expect send(tab) == collapses
   tab.click("Undo")
-  expect weights(tab) == "70, 90 and 80" and outcome(tab) == stands(7, next_star: 22)
+  expect weights(tab) == "70, 90 and 80" and send(tab) == stands(7, next_star: 22)
   tab.click("Redo")
   expect weights(tab) == "90, 80 and 70" and tab.is_enabled("Send the climbers")
 }
@@ -139,9 +138,9 @@ test "each crevasse keeps its own leader, through Clear and a reload, and its ta
 
 test "an older journal opens in the first order, and can be swapped past the map" {
   tab = open_journal(`{"at":9,"arches":[[9,"BHFDAG"]],"scores":[]}`)
-  expect weights(tab) == "70, 90 and 80" and outcome(tab) == collapses
+  expect weights(tab) == "70, 90 and 80" and send(tab) == collapses
   swap(tab)
-  expect outcome(tab) == stands(8, next_star: 15) and on_route(tab, 9) == (1, "8 mm")
+  expect send(tab) == stands(8, next_star: 15) and on_route(tab, 9) == (1, "8 mm")
 }
 
 test "the help explains the swap, and lists its key" {

@@ -3,7 +3,7 @@ import json
 import test_tabs { BrowserTab, becomes_true, css, open_tab, wait }
 import ./helpers {
   ask_for_nudge, drawn_word, follow_nudge, lead_from_another_tab, nudge_answer, nudge_says,
-  on_route, open_at, open_journal, outcome, saved, travel, weights,
+  on_route, open_at, open_journal, saved, send, travel, weights,
 }
 import ./journal { Score }
 
@@ -35,7 +35,7 @@ test "when another tab earns stars with the arch, the nudge aims at one more" {
   tab = open_at(2, "FECADB")
   expect ask_for_nudge(tab) == "This arch will do. Send the climbers."
   other = open_tab("/")
-  for control in ["Send the climbers", "Skip to the end"] { other.click(control) }
+  send(other)
   expect saved(tab).scores[2] == Score { margin: 36, stars: 2, arch: "FECADB" }
   expect nudge_answer(tab) == "2 changes from another star"
   expect follow_nudge(tab).1 == "FBECAD" and tab.is_disabled("Send the climbers")
@@ -98,7 +98,10 @@ test "a nudge that has ended stays off, and the next starts from its count" {
   match each(Ending.all) {
     :close => tab.click("Close the nudge")
     :escape => tab.press("escape")
-    :send => for _ in 0..3 { tab.press("s") }
+    :send => {
+      send(tab)
+      tab.click("Back to the arch")
+    }
     :leave => for number in [3, 2] { travel(tab, number) }
     :reload => tab.reload()
     :three_stars => for stars in [3, 0] { score_from_another_tab(tab, stars) }
@@ -165,7 +168,7 @@ test "a nudge starts again when the leader changes, and mends the arch for that 
   lead_from_another_tab(tab, 2, 1)
   expect nudge_answer(tab) == "1 change from a crossing"
   _ = follow_nudge(tab)
-  expect weights(tab) == "90, 80 and 70" and outcome(tab).starts_with("At its tightest")
+  expect weights(tab) == "90, 80 and 70" and send(tab).starts_with("At its tightest")
 }
 
 test "in a tab that slept through a change of the leader, Do it changes nothing" {
@@ -181,7 +184,7 @@ test "if no arch will do behind this leader, a nudge says to swap, and goes on a
   set_time_limit(120s)
   needs_swap = "No arch will do until you swap the leader."
   tab = open_journal(`{"at":6239,"arches":[[6239,"FgCAHE"]],"leaders":[[6239,1]]}`)
-  expect outcome(tab).ends_with("Another star takes 31 mm.")
+  expect send(tab).ends_with("Another star takes 31 mm.")
   expect ask_for_nudge(tab) == needs_swap and drawn_marks(tab) == 0
   expect tab.attribute("Nudge", "aria-disabled") == "true"
 
@@ -194,6 +197,6 @@ test "if no arch will do behind this leader, a nudge says to swap, and goes on a
 
   lead_from_another_tab(tab, 6239, 0)
   expect nudge_answer(tab) == "This arch will do. Send the climbers."
-  _ = outcome(tab)
+  send(tab)
   expect on_route(tab, 6239) == (3, "38 mm")
 }

@@ -2,7 +2,7 @@
 import test_tabs { BrowserTab, css, wait }
 import ./helpers {
   ask_for_nudge, drawn_word, follow_nudge, nudge_answer, nudge_says, on_route, open_at,
-  open_journal, saved,
+  open_journal, saved, send,
 }
 import ./charted
 import ./spot
@@ -10,10 +10,6 @@ import ./spot
 with test_tabs
 
 const will_do = "This arch will do. Send the climbers."
-
-fn send(tab: BrowserTab) {
-  for control in ["Send the climbers", "Skip to the end"] { tab.click(control) }
-}
 
 // The letters that are marked in the arch's row, in the pile and in the picture.
 fn marks(tab: BrowserTab) -> List<Text> {

@@ -1,5 +1,5 @@
 import test_tabs { BrowserTab, css, open_blank_tab, open_tab, wait }
-import ./helpers { block, cross, drawn_word, weights }
+import ./helpers { block, cross, drawn_word, send, weights }
 
 with test_tabs
 
@@ -51,7 +51,7 @@ test "however a wedge is held and the crevasse is left, the next one's arch is a
   tab = open_blank_tab()
   tab.store(:local, "journal", `{"arches":[[1,"CDABE"],[2,"FBCa"]]}`)
   tab.visit("/")
-  for key in ["s", "s"] { tab.press(key) }
+  send(tab)
   take_hold(tab, grasp)
   match exit {
     :next_crevasse => tab.press("s")

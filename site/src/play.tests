@@ -1,8 +1,9 @@
 // Plays the page beside a model in which an arch is just a word, and a leader is a count of swaps.
 import random { Rng }
-import test_tabs { BrowserTab, open_tab }
+import test_tabs { open_tab }
 import ./helpers {
-  drawn_word, lay_from_another_tab, lead_from_another_tab, pile, saved, travel, weights,
+  cross, drawn_word, lay_from_another_tab, lead_from_another_tab, pile, saved, send, travel,
+  weights,
 }
 import ./lineup { Leader }
 
@@ -151,7 +152,7 @@ test "whatever the player does, the picture, the pile, the leader and the best a
         (word, margins) = copy here.ways[way]
         lay_from_another_tab(tab, here.number, "")
         lay_from_another_tab(tab, here.number, word)
-        for key in ["s", "s"] { tab.press(key) }
+        send(tab, by: :keys)
         here.word = word
         if margins[here.swaps] is some(spare)
             and not (here.best is some((_, _, kept)) and kept >= spare) {

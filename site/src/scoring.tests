@@ -1,7 +1,7 @@
 // Every finished crossing is scored, and by the guide of its own crevasse.
-import test_tabs { BrowserTab, becomes_true, css, open_tab, wait }
+import test_tabs { becomes_true, css, open_tab, wait }
 import ./helpers {
-  advice, cross, drawn_word, lay_from_another_tab, on_route, open_journal, saved, travel,
+  advice, cross, drawn_word, lay_from_another_tab, on_route, open_journal, saved, send, travel,
 }
 
 with test_tabs
@@ -60,10 +60,6 @@ const crossings: List<(Int, Text, Int, Int)> = [
   (8, "FCeIHADbG", 4, 1), (8, "GcBhDaFeI", 31, 2), (8, "FaECHGdBI", 45, 2),
   (9, "GCDEHA", 14, 1), (9, "DHBFAG", 16, 2), (9, "CBEgFHA", 29, 2), (9, "FGAEHC", 30, 3),
 ]
-
-fn send(tab: BrowserTab) {
-  for key in ["s", "s"] { tab.press(key) }
-}
 
 // The party comes from the first crevasse, so a guide that was left over from there would show.
 test "at each crevasse, the stars that are saved are its own, and the best arch earns them again" {

@@ -1,6 +1,8 @@
 // What has to be in sight, on screens of several shapes.
 import test_tabs { BoundingBox, BrowserTab, css, open_blank_tab, wait }
-import ./helpers { drawn_word, lay_from_another_tab, lead_from_another_tab, open_journal, weights }
+import ./helpers {
+  drawn_word, lay_from_another_tab, lead_from_another_tab, open_journal, send, weights,
+}
 import ./lineup { Leader }
 
 with test_tabs
@@ -86,7 +88,7 @@ test "on a phone on its side, the arch, the checks and the button are in sight o
   }
 
   expect drawn_word(tab) == "IdFaEBHCG"
-  for step in ["Send the climbers", "Skip to the end"] { tab.tap(step) }
+  send(tab, by: :finger)
   expect not tab.bounding_box("Next crevasse").overlaps(tab.bounding_box(css(".bench")))
 }
 
@@ -168,7 +170,7 @@ test "on a phone that has no room to spare, a nudge doesn't push the buttons dow
 test "on a phone, Nudge fits beside both of a finished crossing's buttons" {
   screen = each(phones)
   tab = open_phone(screen, `{"at":2,"arches":[[2,"BECDAF"]]}`)
-  for key in ["s", "s"] { tab.press(key) }
+  send(tab, by: :keys)
   expect_apart(tab, screen, ".buttons button", 3)
   expect not tab.overflows_horizontally(css(".buttons, .buttons button"))
 }
@@ -222,7 +224,7 @@ test "on a short screen, there's room for the sentence that says how a crossing 
   ] {
     lay_from_another_tab(tab, 2, word)
     lead_from_another_tab(tab, 2, Leader(leader))
-    for key in ["s", "s"] { tab.press(key) }
+    send(tab, by: :keys)
 
     // Each takes at least two lines of 15 px.
     box = tab.bounding_box(css(".advice", text: said))

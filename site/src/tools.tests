@@ -1,5 +1,5 @@
 import test_tabs { css, open_tab, role }
-import ./helpers { dot, drawn_word, lay, open_at, travel, weights }
+import ./helpers { dot, drawn_word, lay, open_at, send, travel, weights }
 import ./spot
 
 with test_tabs
@@ -57,14 +57,15 @@ test "the keys do what the help says, and nothing while it's open" {
   expect tab.is_visible(role(:dialog, "How to play"))
   tab.press("escape")
   expect drawn_word(tab) == "CDA"
-  for key in ["h", "h", "s", "s"] { tab.press(key) }
+  for _ in 0..2 { tab.press("h") }
+  send(tab, by: :keys)
   expect tab.is_visible("All three across")
 }
 
 test "the help describes the line as it's drawn, with no corners but those at the joints" {
   tab = open_tab("/")
   lay(tab, "CDABE")
-  for key in ["s", "s"] { tab.press(key) }
+  send(tab)
   tab.type("Replay", "40")
   expect tab.attribute(css(".thrust .line"), "d")
     == "M {spot.points(List.filled_by(6, joint => dot(tab, joint)))}"

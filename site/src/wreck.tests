@@ -1,6 +1,6 @@
 import test_tabs { BrowserTab, becomes_true, css, open_tab, wait }
 import ./charted
-import ./helpers { advice, block, cross, drawn_word, lay, number_in, transform, travel }
+import ./helpers { advice, block, cross, drawn_word, lay, number_in, send, transform, travel }
 
 with test_tabs
 
@@ -134,8 +134,7 @@ test "an arch that can't carry itself says so, and falls before anyone is on it"
   lay(tab, "FBeaCD")
   expect advice(tab)
     == "It lands, but no thrust line fits inside it. It can’t even carry its own weight."
-  tab.click("Send the climbers")
-  tab.click("Skip to the end")
+  send(tab)
   expect advice(tab).starts_with("Its own weight opened it at ")
 }
 
