@@ -1,7 +1,9 @@
 // A tab that slept, and so didn't hear what another tab saved.
 import json
 import test_tabs { BrowserTab, wait }
-import ./helpers { block, drawn_word, lead_from_another_tab, open_journal, saved, travel, weights }
+import ./helpers {
+  block, drawn_word, lead_from_another_tab, open_at, open_journal, saved, travel, weights,
+}
 import ./journal { Journal, Score }
 import ./lineup { Leader }
 
@@ -114,7 +116,7 @@ test "a tab that slept keeps the arch that it crossed, but only if that beats th
   set_time_limit(120s)
   (margin, word, kept) =
     each((110, "EDCAB", "EBCDA"), (132, "ECBDA", "ECBDA"), (135, "CDABE", "CDABE"))
-  tab = open_journal(`{"arches":[[1,"EBCDA"]]}`)
+  tab = open_at(1, "EBCDA")
   tab.click("Send the climbers")
   others = Journal {
     arches: Map.of([1], at => (at, Text("AB"))),

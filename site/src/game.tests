@@ -1,6 +1,8 @@
 import json
-import test_tabs { BrowserTab, becomes_true, css, open_blank_tab, open_tab, wait }
-import ./helpers { advice, cross, drawn_word, lay, pile, send, travel }
+import test_tabs { BrowserTab, becomes_true, css, open_tab, wait }
+import ./helpers {
+  advice, cross, drawn_word, lay, open_at, open_journal, pile, send, travel, window,
+}
 import ./journal { Journal, Score }
 
 with test_tabs
@@ -178,9 +180,7 @@ test "any journal that can be read opens at a crevasse, with its scores on the r
     scores: Map.of(scores, it => it),
   }
 
-  tab = open_blank_tab()
-  tab.store(:local, "journal", json.encode(written))
-  tab.visit("/")
+  tab = open_journal(json.encode(written))
   expect tab.texts(css("header .count")) == ["{max(at, 1)}"] and tab.count(css(".far-range")) == 1
   tab.click("Route")
   expect stars(tab, ".route")
@@ -211,9 +211,7 @@ test "random play never breaks the page" {
 }
 
 test "the widest crevasse fits a phone" {
-  tab = open_tab("/")
-  tab.resize(360, 740)
-  travel(tab, 8)
+  tab = open_at(8, "", screen: window(360, 740))
   cross(tab, "IdFaEBHCG")
   expect not tab.overflows_horizontally(css("html"))
   expect tab.bounding_boxes(css(".world > .block"))

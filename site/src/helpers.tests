@@ -4,6 +4,31 @@ import ./journal { Journal }
 import ./lineup { Leader }
 import ./spot { Spot }
 
+// Buttons are larger on a touch screen, so a phone isn't laid out just like a window of its size.
+pub data Screen { width: Int, height: Int, has_touch: Bool }
+
+pub fn window(width: Int, height: Int) -> Screen { Screen { width, height, has_touch: false } }
+pub fn phone(width: Int, height: Int) -> Screen { Screen { width, height, has_touch: true } }
+
+// Opens a tab whose saved journal is this text. With no `screen`, it's a window of 1280 by 800.
+pub fn open_journal(text: Str, screen: Screen? = none) -> BrowserTab {
+  tab = open_blank_tab()
+  if screen is some(it) {
+    if it.has_touch { tab.add_touch_screen() }
+    tab.resize(it.width, it.height)
+  }
+
+  tab.store(:local, "journal", text)
+  tab.visit("/")
+  tab
+}
+
+// Opens a tab at this crevasse, with this arch laid and nothing else in its journal.
+pub fn open_at(number: Int, word: Str, screen: Screen? = none) -> BrowserTab {
+  journal = Journal { at: number, arches: Map.of([number], at => (at, Text(word))) }
+  open_journal(json.encode(journal), screen: screen)
+}
+
 // The arch in the picture as a word, with a small letter for each block that's drawn flipped.
 pub fn drawn_word(tab: BrowserTab) -> Text {
   flipped = tab.texts(css(".world > .block .flipped + text"))
@@ -79,13 +104,6 @@ pub fn on_route(tab: BrowserTab, number: Int) -> (Int, Text) {
   (stars, margin)
 }
 
-pub fn open_journal(text: Str, browser: Str = "tab") -> BrowserTab {
-  tab = open_blank_tab(browser: browser)
-  tab.store(:local, "journal", text)
-  tab.visit("/")
-  tab
-}
-
 pub fn saved(tab: BrowserTab) -> Journal {
   json.decode<Journal>(tab.stored(:local, "journal") else "\{}")
 }
@@ -112,13 +130,6 @@ pub fn transform(tab: BrowserTab, target: Str) -> List<F64> {
 }
 
 pub fn block(letter: Str) -> Text { css(".world > .block", text: letter) }
-
-pub fn open_at(number: Int, word: Str) -> BrowserTab {
-  open_journal(json.encode(Journal {
-    at: number,
-    arches: Map.of([number], at => (at, Text(word))),
-  }))
-}
 
 // What the nudge says just now, which is nothing if it's off.
 pub fn nudge_says(tab: BrowserTab) -> Text { tab.texts(css(".nudge .said")).join("") }

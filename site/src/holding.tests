@@ -2,18 +2,15 @@
 import random
 import test_tabs { BrowserTab, css, wait }
 import ./charted
-import ./helpers { block, drawn_word, lay_from_another_tab, open_at, saved, transform }
+import ./helpers { block, drawn_word, lay_from_another_tab, open_at, saved, transform, window }
 import ./spot { Spot }
 
 with test_tabs
 
 // With reduced motion the blocks don't slide, so there's no need to wait for them.
-fn open_still(width: Int, height: Int, number: Int, word: Str) -> BrowserTab {
-  tab = open_at(number, word)
-  tab.resize(width, height)
+fn stop_sliding(tab: BrowserTab) {
   tab.set_reduced_motion(true)
   tab.set_frame_rate(10)
-  tab
 }
 
 // The point of the window that's this share of a block's length from its near end.
@@ -48,7 +45,8 @@ fn drag_with_mouse(tab: BrowserTab, from: Spot, through: [Spot]) {
 }
 
 test "a finger that rests near a block's end changes nothing, and a tap there flips it" {
-  tab = open_still(390, 844, 2, "FBCADE")
+  tab = open_at(2, "FBCADE", screen: window(390, 844))
+  stop_sliding(tab)
   for share in [0.1, 0.9] {
     press_with_finger(tab, on_block(tab, "C", share), 500ms)
     expect drawn_word(tab) == "FBCADE" and tab.is_disabled("Undo")
@@ -60,7 +58,8 @@ test "a finger that rests near a block's end changes nothing, and a tap there fl
 
 test "a finger that rests at either end of each block of the widest arch changes nothing" {
   set_time_limit(120s)
-  tab = open_still(390, 844, 8, "IdFaEBHCG")
+  tab = open_at(8, "IdFaEBHCG", screen: window(390, 844))
+  stop_sliding(tab)
   for letter in "ABCDEFGHI".chars {
     for share in [0.1, 0.9] {
       press_with_finger(tab, on_block(tab, "{letter}", share), 500ms)
@@ -70,7 +69,8 @@ test "a finger that rests at either end of each block of the widest arch changes
 }
 
 test "a click that slips 6 px doesn't move a block, and a drag does" {
-  tab = open_still(1280, 800, 2, "FBCADE")
+  tab = open_at(2, "FBCADE")
+  stop_sliding(tab)
   start = on_block(tab, "C", 0.05)
   drag_with_mouse(tab, start, [start + Spot { x: 6.0 }])
   expect drawn_word(tab) == "FBCADE" and tab.is_disabled("Undo")
@@ -92,11 +92,12 @@ fn carry(tab: BrowserTab, by_finger: Bool, from: Spot, through: [Spot]) {
 // The picture is at its smallest on a phone on its side, where 6 px is much of a block.
 test "a block that's put down within 6 px of where it was picked up changes nothing" {
   set_time_limit(120s)
-  (width, height) = each((1280, 800), (390, 844), (568, 320))
-  var rng = random.new(width)
+  screen = each(window(1280, 800), window(390, 844), window(568, 320))
+  var rng = random.new(screen.width)
   for number in [2, 5, 8] {
     word = charted.crevasses[number - 1].guide
-    tab = open_still(width, height, number, word)
+    tab = open_at(number, word, screen: screen)
+    stop_sliding(tab)
     for _ in 0..8 {
       var letters = word.upper_ascii().chars.list().map(it => "{it}")
       rng.shuffle(edit letters)
@@ -116,7 +117,8 @@ test "a block that's put down within 6 px of where it was picked up changes noth
 }
 
 test "a block that's put down where it was picked up doesn't change another tab's arch either" {
-  tab = open_still(1280, 800, 2, "FBCADE")
+  tab = open_at(2, "FBCADE")
+  stop_sliding(tab)
   start = on_block(tab, "C", 0.5)
   tab.finger_down(css("html"), start.x, start.y)
   wait(500ms)

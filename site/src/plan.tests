@@ -1,5 +1,5 @@
-import test_tabs { BrowserTab, css, open_blank_tab, open_tab, wait }
-import ./helpers { block, cross, drawn_word, send, weights }
+import test_tabs { BrowserTab, css, open_tab, wait }
+import ./helpers { block, cross, drawn_word, open_journal, send, weights }
 
 with test_tabs
 
@@ -48,9 +48,7 @@ fn put_down(tab: BrowserTab, grasp: Grasp) {
 test "however a wedge is held and the crevasse is left, the next one's arch is as it was saved" {
   set_time_limit(120s)
   (grasp, exit) = (each(Grasp.all), each(Exit.all))
-  tab = open_blank_tab()
-  tab.store(:local, "journal", `{"arches":[[1,"CDABE"],[2,"FBCa"]]}`)
-  tab.visit("/")
+  tab = open_journal(`{"arches":[[1,"CDABE"],[2,"FBCa"]]}`)
   send(tab)
   take_hold(tab, grasp)
   match exit {

@@ -1,7 +1,7 @@
 // Every finished crossing is scored, and by the guide of its own crevasse.
 import test_tabs { becomes_true, css, open_tab, wait }
 import ./helpers {
-  advice, cross, drawn_word, lay_from_another_tab, on_route, open_journal, saved, send, travel,
+  advice, cross, drawn_word, lay_from_another_tab, on_route, open_at, saved, send, travel,
 }
 
 with test_tabs
@@ -17,7 +17,7 @@ type Ending =
 test "a crossing is scored once it's over, however it got there" {
   set_time_limit(120s)
   ending = each(Ending.all)
-  tab = open_journal(`{"arches":[[1,"CDABE"]]}`)
+  tab = open_at(1, "CDABE")
   tab.set_frame_rate(4)
   tab.set_reduced_motion(ending == :reduced_motion)
   tab.click("Send the climbers")
@@ -65,7 +65,7 @@ const crossings: List<(Int, Text, Int, Int)> = [
 test "at each crevasse, the stars that are saved are its own, and the best arch earns them again" {
   set_time_limit(120s)
   number = each(1..=9)
-  tab = open_journal(`{"arches":[[1,"EDCAB"]]}`)
+  tab = open_at(1, "EDCAB")
   if number != 1 { send(tab) }
   travel(tab, number)
   for (_, word, margin, stars) in crossings.filter(it => it.0 == number) {

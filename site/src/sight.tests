@@ -1,21 +1,15 @@
 // What has to be in sight, on screens of several shapes.
-import test_tabs { BoundingBox, BrowserTab, css, open_blank_tab, wait }
+import test_tabs { BoundingBox, BrowserTab, css, wait }
 import ./helpers {
-  drawn_word, lay_from_another_tab, lead_from_another_tab, open_journal, send, weights,
+  Screen, drawn_word, lay_from_another_tab, lead_from_another_tab, open_at, phone, send, weights,
+  window,
 }
 import ./lineup { Leader }
 
 with test_tabs
 
-data Screen { width: Int, height: Int }
-
-fn open_on(screen: Screen, number: Int, word: Str) -> BrowserTab {
-  tab = open_journal(`{"at":` + "{number}}")
-  tab.resize(screen.width, screen.height)
-  lay_from_another_tab(tab, number, word)
-  wait(1s)
-  tab
-}
+// Either way up, and the smallest on its side.
+const phones: List<Screen> = [phone(844, 390), phone(390, 844), phone(568, 320)]
 
 fn Screen.shows(self, box: BoundingBox) -> Bool {
   0.0 <= box.x <= F64(@width) - box.width and 0.0 <= box.y <= F64(@height) - box.height
@@ -33,12 +27,8 @@ fn expect_in_the_clear(tab: BrowserTab, screen: Screen, count: Int) {
 // These dive, curl up, climb steeply and curl back over the near ledge.
 test "no block is off the screen, or behind the cards or the heading" {
   set_time_limit(120s)
-  screen = each([(1280, 800), (1000, 660), (390, 800), (844, 390)].map(((width, height)) => Screen {
-    width,
-    height,
-  }))
-
-  tab = open_on(screen, 8, "")
+  screen = each(window(1280, 800), window(1000, 660), window(390, 800), window(844, 390))
+  tab = open_at(8, "", screen: screen)
   for word in ["IGFDEBHCA", "abcdefghi", "dHaCbEFgI", "igfHACBED"] {
     lay_from_another_tab(tab, 8, word)
     wait(1s)
@@ -47,8 +37,8 @@ test "no block is off the screen, or behind the cards or the heading" {
 }
 
 test "the view makes room for a wedge that's pointed at, and for a card that's being moved" {
-  screen = Screen { width: 1280, height: 800 }
-  tab = open_on(screen, 8, "IGFDEB")
+  screen = window(1280, 800)
+  tab = open_at(8, "IGFDEB", screen: screen)
   tab.hover("Add H")
   wait(1s)
   expect_in_the_clear(tab, screen, 7)
@@ -63,16 +53,8 @@ test "the view makes room for a wedge that's pointed at, and for a card that's b
 
 test "on a phone on its side, the arch, the checks and the button are in sight of every card" {
   set_time_limit(120s)
-  screen = each(
-    Screen { width: 844, height: 390 },
-    Screen { width: 932, height: 430 },
-    Screen { width: 568, height: 320 },
-  )
-  tab = open_blank_tab()
-  tab.add_touch_screen()
-  tab.resize(screen.width, screen.height)
-  tab.store(:local, "journal", `{"at":8}`)
-  tab.visit("/")
+  screen = each(phone(844, 390), phone(932, 430), phone(568, 320))
+  tab = open_at(8, "", screen: screen)
   for step in [
     "Add I", "Add D", "Flip D", "Add F", "Add A", "Flip A", "Add E", "Add B", "Add H", "Add C",
     "Add G", "Flip G", "Flip G", "Take out G", "Add G",
@@ -92,18 +74,6 @@ test "on a phone on its side, the arch, the checks and the button are in sight o
   expect not tab.bounding_box("Next crevasse").overlaps(tab.bounding_box(css(".bench")))
 }
 
-fn open_phone(screen: Screen, journal: Str) -> BrowserTab {
-  tab = open_blank_tab()
-  tab.add_touch_screen()
-  tab.resize(screen.width, screen.height)
-  tab.store(:local, "journal", journal)
-  tab.visit("/")
-  tab
-}
-
-const phones =
-  [(844, 390), (390, 844), (568, 320)].map(((width, height)) => Screen { width, height })
-
 // None of these is off the screen or under another.
 fn expect_apart(tab: BrowserTab, screen: Screen, selector: Str, count: Int) {
   boxes = tab.bounding_boxes(css(selector))
@@ -116,7 +86,7 @@ fn expect_apart(tab: BrowserTab, screen: Screen, selector: Str, count: Int) {
 test "on a phone, the arch, its outline, the checks, the cards and a nudge are in sight at every step" {
   set_time_limit(120s)
   screen = each(phones)
-  tab = open_phone(screen, `{"at":8}`)
+  tab = open_at(8, "", screen: screen)
   tab.set_reduced_motion(true)
 
   // The smallest has no room for a nudge beside the whole of the advice, so its pile is scrolled
@@ -145,8 +115,8 @@ fn expect_outline_in_the_clear(tab: BrowserTab, screen: Screen) {
 
 test "the view makes room for an outline that goes where the arch doesn't" {
   set_time_limit(120s)
-  screen = each(Screen { width: 1280, height: 800 }, Screen { width: 844, height: 390 })
-  tab = open_on(screen, 8, "IGFDEBHC")
+  screen = each(window(1280, 800), window(844, 390))
+  tab = open_at(8, "IGFDEBHC", screen: screen)
   tab.press("n")
   for word in ["IGFDEBHC", "abcdefghi", "dHaCbEFgI", "igfHACBED"] {
     lay_from_another_tab(tab, 8, word)
@@ -159,7 +129,7 @@ test "the view makes room for an outline that goes where the arch doesn't" {
 }
 
 test "on a phone that has no room to spare, a nudge doesn't push the buttons down" {
-  tab = open_phone(Screen { width: 360, height: 740 }, `{"at":8,"arches":[[8,"IdFaEBHCG"]]}`)
+  tab = open_at(8, "IdFaEBHCG", screen: phone(360, 740))
   before = tab.bounding_box("Send the climbers")
   tab.press("n")
   wait(50ms)
@@ -169,7 +139,7 @@ test "on a phone that has no room to spare, a nudge doesn't push the buttons dow
 
 test "on a phone, Nudge fits beside both of a finished crossing's buttons" {
   screen = each(phones)
-  tab = open_phone(screen, `{"at":2,"arches":[[2,"BECDAF"]]}`)
+  tab = open_at(2, "BECDAF", screen: screen)
   send(tab, by: :keys)
   expect_apart(tab, screen, ".buttons button", 3)
   expect not tab.overflows_horizontally(css(".buttons, .buttons button"))
@@ -178,7 +148,7 @@ test "on a phone, Nudge fits beside both of a finished crossing's buttons" {
 test "on a phone, Swap leader is in sight with the weights, the arch, the checks and the button" {
   set_time_limit(120s)
   screen = each(phones)
-  tab = open_phone(screen, `{"at":8,"arches":[[8,"IdFaEBHCG"]]}`)
+  tab = open_at(8, "IdFaEBHCG", screen: screen)
   for listed in ["90, 80 and 70", "80, 70 and 90", "70, 90 and 80"] {
     tab.tap("Swap leader")
     wait(1s)
@@ -192,21 +162,17 @@ test "on a phone, Swap leader is in sight with the weights, the arch, the checks
 
 test "Swap leader isn't under the toast that a hint shows" {
   set_time_limit(120s)
-  screen = each(phones + [Screen { width: 1280, height: 800 }])
-  tab = open_on(screen, 8, "AB")
+  screen = each(window(844, 390), window(390, 844), window(568, 320), window(1280, 800))
+  tab = open_at(8, "AB", screen: screen)
   tab.press("h")
   wait(1s)
   expect_apart(tab, screen, ".swap, .toast", 2)
 }
 
-fn screens(sizes: [(Int, Int)]) -> List<Screen> {
-  sizes.map(((width, height)) => Screen { width, height })
-}
-
 test "on a short screen, a card's cross and Swap leader can be tapped, and there's a picture" {
   set_time_limit(120s)
-  screen = each(screens([(640, 280), (640, 300), (427, 200)]))
-  tab = open_phone(screen, `{"at":8,"arches":[[8,"IdFaEBHCG"]]}`)
+  screen = each(phone(640, 280), phone(640, 300), phone(427, 200))
+  tab = open_at(8, "IdFaEBHCG", screen: screen)
   expect tab.bounding_box(css(".scene")).height >= 100.0
   tab.tap("Take out G")
   expect drawn_word(tab) == "IdFaEBHC" and tab.is_visible("Send the climbers")
@@ -216,8 +182,8 @@ test "on a short screen, a card's cross and Swap leader can be tapped, and there
 
 test "on a short screen, there's room for the sentence that says how a crossing went" {
   set_time_limit(120s)
-  screen = each(screens([(640, 320), (800, 280), (667, 331)]))
-  tab = open_phone(screen, `{"at":2}`)
+  screen = each(phone(640, 320), phone(800, 280), phone(667, 331))
+  tab = open_at(2, "", screen: screen)
   for (word, leader, said) in [
     ("FDACEB", 1, "At its tightest, the line had 6 mm of snow to spare. Another star takes 22 mm."),
     ("FEADCB", 0, "Their weight opened it at the near ledge, E–A, D–C and the far ledge."),
@@ -234,8 +200,8 @@ test "on a short screen, there's room for the sentence that says how a crossing 
 }
 
 test "on a phone either way up, the widest arch, its cards, the checks and the buttons are in sight" {
-  screen = each(screens([(844, 390), (390, 844)]))
-  tab = open_phone(screen, `{"at":8,"arches":[[8,"IdFaEBHCG"]]}`)
+  screen = each(phone(844, 390), phone(390, 844))
+  tab = open_at(8, "IdFaEBHCG", screen: screen)
   expect_in_the_clear(tab, screen, 9)
   expect_apart(tab, screen, ".swap, .sortable-row, .checks > div, .advice, .buttons button", 15)
 }

@@ -1,16 +1,8 @@
 // Playing by finger, on a phone's screen.
-import test_tabs { BrowserTab, css, open_blank_tab, wait }
-import ./helpers { block, drawn_word, pile }
+import test_tabs { BrowserTab, css, wait }
+import ./helpers { block, drawn_word, open_at, phone, pile }
 
 with test_tabs
-
-fn phone() -> BrowserTab {
-  tab = open_blank_tab()
-  tab.add_touch_screen()
-  tab.resize(390, 800)
-  tab.visit("/")
-  tab
-}
 
 fn cards(tab: BrowserTab) -> Text { tab.texts(css(".arch-row text")).join("") }
 
@@ -24,7 +16,7 @@ fn slide(tab: BrowserTab, from: Str, to: Str, rest: Duration = 1s, finger: Int =
 }
 
 test "a tap adds a wedge or flips it, and leaves no ghost behind" {
-  tab = phone()
+  tab = open_at(1, "CDA", screen: phone(390, 800))
   tab.tap("Add B")
   tab.tap("Flip C")
   wait(1s)
@@ -33,7 +25,7 @@ test "a tap adds a wedge or flips it, and leaves no ghost behind" {
 }
 
 test "a finger drags a block in the picture, and lifting it makes one change that flips nothing" {
-  tab = phone()
+  tab = open_at(1, "CDA", screen: phone(390, 800))
   slide(tab, block("A"), block("C"))
   expect (drawn_word(tab), cards(tab)) == ("ACD", "CDA")
   tab.finger_up()
@@ -47,7 +39,7 @@ test "a finger drags a block in the picture, and lifting it makes one change tha
 }
 
 test "a finger drags cards along the arch, into it and out of it" {
-  tab = phone()
+  tab = open_at(1, "CDA", screen: phone(390, 800))
   for (from, to, word, spare) in [
     ("Flip C", "Flip A", "DAC", "BE"),
     ("Add E", "Flip D", "EDAC", "B"),
@@ -61,7 +53,7 @@ test "a finger drags cards along the arch, into it and out of it" {
 }
 
 test "a finger that doesn't rest first is scrolling, and changes nothing" {
-  tab = phone()
+  tab = open_at(1, "CDA", screen: phone(390, 800))
   (from, to) = each((block("A"), block("C")), ("Flip A", "Flip C"))
   slide(tab, from, to, rest: 0ms)
   tab.finger_up()
@@ -69,7 +61,7 @@ test "a finger that doesn't rest first is scrolling, and changes nothing" {
 }
 
 test "a touch that's interrupted puts the arch back, and the next one works" {
-  tab = phone()
+  tab = open_at(1, "CDA", screen: phone(390, 800))
   (from, to) = each((block("A"), block("C")), ("Flip A", "Flip C"))
   slide(tab, from, to)
   expect drawn_word(tab) == "ACD"
@@ -82,7 +74,7 @@ test "a touch that's interrupted puts the arch back, and the next one works" {
 }
 
 test "a second finger on another block doesn't upset a drag" {
-  tab = phone()
+  tab = open_at(1, "CDA", screen: phone(390, 800))
   goal = tab.bounding_box(block("C"))
   slide(tab, block("A"), block("D"))
   expect drawn_word(tab) == "CAD"
