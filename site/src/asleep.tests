@@ -1,11 +1,10 @@
 // A tab that slept, and so didn't hear what another tab saved.
-import json
-import test_tabs { BrowserTab, wait }
+import test_tabs { BrowserTab, open_tab, wait }
 import ./helpers {
-  block, drawn_word, lead_from_another_tab, open_at, open_journal, saved, travel, weights,
+  block, drawn_word, lay_from_another_tab, lead_from_another_tab, open_at, open_journal, saved,
+  score_from_another_tab, travel, weights,
 }
-import ./journal { Journal, Score }
-import ./lineup { Leader }
+import ./journal { Score }
 
 with test_tabs
 
@@ -71,13 +70,11 @@ test "each control of a tab that slept acts on the other tab's arch, and Undo br
   set_time_limit(120s)
   control = each(Control.all)
   tab = sleeper()
-  others = Journal {
-    arches: Map.of([(1, Text("bADC")), (2, Text("FB"))], it => it),
-    leaders: Map.of([1], at => (at, Leader(1))),
-    scores: Map.of([1], at => (at, Score { margin: 132, stars: 3, arch: "EBCDA" })),
-  }
-
-  tab.store(:local, "journal", json.encode(others), is_heard: false)
+  lay_from_another_tab(tab, 1, "bADC", is_heard: false)
+  lay_from_another_tab(tab, 2, "FB", is_heard: false)
+  lead_from_another_tab(tab, 1, 1, is_heard: false)
+  score_from_another_tab(tab, 1, Score { margin: 132, stars: 3, arch: "EBCDA" }, is_heard: false)
+  others = saved(tab)
   use(tab, control)
   expect drawn_word(tab) == control.leaves and saved(tab).arches[1] == control.leaves
   expect weights(tab) == match control {
@@ -95,17 +92,17 @@ test "a hint in a tab that slept goes by the other tab's arch, and says if it ta
   (word, hinted, is_told) =
     each(("C", "CD", false), ("CDABE", "CDABE", false), ("CDEAB", "CDA", true))
   tab = sleeper()
-  tab.store(:local, "journal", `{"arches":[[1,"` + word + `"]]}`, is_heard: false)
+  lay_from_another_tab(tab, 1, word, is_heard: false)
   tab.click("Hint")
   expect drawn_word(tab) == hinted
   expect tab.is_visible("The guide’s arch goes another way. Undo brings yours back.") == is_told
 }
 
 test "Redo in a tab that slept doesn't erase another's arch" {
-  tab = open_journal("\{}")
+  tab = open_tab("/")
   tab.click("Flip D")
   tab.click("Undo")
-  tab.store(:local, "journal", `{"arches":[[1,"EBADC"]]}`, is_heard: false)
+  lay_from_another_tab(tab, 1, "EBADC", is_heard: false)
   tab.click("Redo")
   tab.reload()
   expect drawn_word(tab) == "EBADC"
@@ -118,12 +115,9 @@ test "a tab that slept keeps the arch that it crossed, but only if that beats th
     each((110, "EDCAB", "EBCDA"), (132, "ECBDA", "ECBDA"), (135, "CDABE", "CDABE"))
   tab = open_at(1, "EBCDA")
   tab.click("Send the climbers")
-  others = Journal {
-    arches: Map.of([1], at => (at, Text("AB"))),
-    scores: Map.of([1], at => (at, Score { margin, stars: 3, arch: Text(word) })),
-  }
-
-  tab.store(:local, "journal", json.encode(others), is_heard: false)
+  lay_from_another_tab(tab, 1, "AB", is_heard: false)
+  score_from_another_tab(tab, 1, Score { margin, stars: 3, arch: Text(word) }, is_heard: false)
+  others = saved(tab)
   tab.click("Skip to the end")
   expect saved(tab).scores[1] == Score { margin: max(margin, 132), stars: 3, arch: Text(kept) }
   expect drawn_word(tab) == "AB" and saved(tab).arches == others.arches

@@ -1,7 +1,8 @@
 import json
 import test_tabs { BrowserTab, becomes_true, css, open_tab, wait }
 import ./helpers {
-  advice, cross, drawn_word, lay, open_at, open_journal, pile, send, travel, window,
+  advice, cross, drawn_word, lay, lay_from_another_tab, open_at, open_journal, pile, send, travel,
+  window,
 }
 import ./journal { Journal, Score }
 
@@ -129,7 +130,7 @@ test "a tab that was left open doesn't erase the arch that another has built" {
 test "a tab that was asleep while another built doesn't erase that arch either" {
   tab = open_tab("/")
   tab.click("Flip D")
-  tab.store(:local, "journal", `{"arches":[[1,"EBADC"]]}`, is_heard: false)
+  lay_from_another_tab(tab, 1, "EBADC", is_heard: false)
   (control, word) = each(("Flip C", "EBADc"), ("Undo", "EBADC"))
   tab.click(control)
   tab.reload()

@@ -1,6 +1,6 @@
 import json
-import test_tabs { BrowserTab, css, open_blank_tab, wait }
-import ./journal { Journal }
+import test_tabs { BrowserTab, TabStorageArea, css, open_blank_tab, wait }
+import ./journal { Journal, Score }
 import ./lineup { Leader }
 import ./spot { Spot }
 
@@ -108,16 +108,34 @@ pub fn saved(tab: BrowserTab) -> Journal {
   json.decode<Journal>(tab.stored(:local, "journal") else "\{}")
 }
 
-pub fn lay_from_another_tab(tab: BrowserTab, number: Int, word: Str) {
+pub data Stored { area: TabStorageArea, key: Text, text: Text? }
+
+pub fn all_stored(tab: BrowserTab) -> List<Stored> {
+  [TabStorageArea.local, :unsent].flat_map(area => {
+    tab.stored_keys(area).map(key => Stored { area, key, text: tab.stored(area, key) })
+  })
+}
+
+// Changes the saved journal, as another tab would. A tab that's asleep doesn't hear of it.
+fn save_from_another_tab(tab: BrowserTab, is_heard: Bool, change: fn(edit Journal)) {
   var journal = saved(tab)
-  journal.arches[number] = word
-  tab.store(:local, "journal", json.encode(journal))
+  change(edit journal)
+  tab.store(:local, "journal", json.encode(journal), is_heard: is_heard)
+}
+
+pub fn lay_from_another_tab(tab: BrowserTab, number: Int, word: Str, is_heard: Bool = true) {
+  save_from_another_tab(tab, is_heard, it => it.arches[number] = word)
 }
 
 pub fn lead_from_another_tab(tab: BrowserTab, number: Int, leader: Leader, is_heard: Bool = true) {
-  var journal = saved(tab)
-  journal.leaders[number] = leader
-  tab.store(:local, "journal", json.encode(journal), is_heard: is_heard)
+  save_from_another_tab(tab, is_heard, it => it.leaders[number] = leader)
+}
+
+// With none, this erases the score.
+pub fn score_from_another_tab(tab: BrowserTab, number: Int, score: Score?, is_heard: Bool = true) {
+  save_from_another_tab(tab, is_heard, it => {
+    if score is some(kept) { it.scores[number] = kept } else { it.scores.swap_remove(number) }
+  })
 }
 
 // The numbers in an element's CSS transform, which begins with a `translate`.

@@ -1,11 +1,11 @@
 // When a nudge starts again and when it ends, whatever this tab or another does.
-import json
 import test_tabs { BrowserTab, becomes_true, css, open_tab, wait }
 import ./helpers {
-  ask_for_nudge, drawn_word, follow_nudge, lead_from_another_tab, nudge_answer, nudge_says,
-  on_route, open_at, open_journal, saved, send, travel, weights,
+  all_stored, ask_for_nudge, drawn_word, follow_nudge, lay_from_another_tab, lead_from_another_tab,
+  nudge_answer, nudge_says, on_route, open_at, open_journal, saved, score_from_another_tab, send,
+  travel, weights,
 }
-import ./journal { Score }
+import ./journal { Score, Stars }
 
 with test_tabs
 
@@ -22,14 +22,6 @@ fn ready_to_do_it() -> BrowserTab {
 
 // The card, the block and the outline.
 fn drawn_marks(tab: BrowserTab) -> Int { tab.count(css(".nudged, .proposal")) }
-
-// No stars erases the score.
-fn score_from_another_tab(tab: BrowserTab, count: Int, margin: Int = 20, is_heard: Bool = true) {
-  var written = saved(tab)
-  written.scores = Map()
-  if Stars.of(count) is some(stars) { written.scores[2] = Score { margin, stars } }
-  tab.store(:local, "journal", json.encode(written), is_heard: is_heard)
-}
 
 test "when another tab earns stars with the arch, the nudge aims at one more" {
   tab = open_at(2, "FECADB")
@@ -61,10 +53,10 @@ test "in a tab that slept through a change of the arch, each step only starts on
     wait(50ms)
   }
 
-  others = `{"at":2,"arches":[[2,"FBCA"]]}`
-  tab.store(:local, "journal", others, is_heard: false)
+  lay_from_another_tab(tab, 2, "FBCA", is_heard: false)
+  before = all_stored(tab)
   tab.click(["Nudge", "Show me", "Do it"][presses])
-  expect (drawn_word(tab), tab.stored(:local, "journal")) == ("FBCA", others)
+  expect drawn_word(tab) == "FBCA" and all_stored(tab) == before
   expect nudge_answer(tab) == "2 changes from a crossing" and tab.is_disabled("Undo")
   expect tab.texts(css(".nudged text")) == ["D"]
 }
@@ -72,21 +64,23 @@ test "in a tab that slept through a change of the arch, each step only starts on
 test "in a tab that slept through a change of the stars, Do it changes nothing" {
   (stars, said) = each((1, "1 change from another star"), (3, ""))
   tab = ready_to_do_it()
-  score_from_another_tab(tab, stars, is_heard: false)
-  before = tab.stored(:local, "journal")
+  score_from_another_tab(tab, 2, Score { margin: 20, stars: Stars(stars) }, is_heard: false)
+  before = all_stored(tab)
   tab.click("Do it")
   expect (drawn_word(tab), nudge_answer(tab)) == ("FEADCB", said)
-  expect tab.stored(:local, "journal") == before
+  expect all_stored(tab) == before
 }
 
 test "a nudge starts again if the stars change and change back, but not if only the margin does" {
   tab = ready_to_do_it()
-  for stars in [1, 0] { score_from_another_tab(tab, stars) }
+  one_star = Score { margin: 20, stars: 1 }
+  score_from_another_tab(tab, 2, one_star)
+  score_from_another_tab(tab, 2, none)
   expect nudge_answer(tab) == "1 change from a crossing"
-  score_from_another_tab(tab, 1)
+  score_from_another_tab(tab, 2, one_star)
   expect nudge_answer(tab) == "1 change from another star"
   tab.click("Show me")
-  score_from_another_tab(tab, 1, margin: 21)
+  score_from_another_tab(tab, 2, Score { ..one_star, margin: 21 })
   expect nudge_answer(tab) == advised
 }
 
@@ -104,7 +98,10 @@ test "a nudge that has ended stays off, and the next starts from its count" {
     }
     :leave => for number in [3, 2] { travel(tab, number) }
     :reload => tab.reload()
-    :three_stars => for stars in [3, 0] { score_from_another_tab(tab, stars) }
+    :three_stars => {
+      score_from_another_tab(tab, 2, Score { margin: 20, stars: 3 })
+      score_from_another_tab(tab, 2, none)
+    }
   }
 
   expect nudge_answer(tab) == "" and drawn_marks(tab) == 0 and saved(tab).arches[2] == "FEADCB"
@@ -174,10 +171,10 @@ test "a nudge starts again when the leader changes, and mends the arch for that 
 test "in a tab that slept through a change of the leader, Do it changes nothing" {
   tab = ready_to_do_it()
   lead_from_another_tab(tab, 2, 1, is_heard: false)
-  before = tab.stored(:local, "journal")
+  before = all_stored(tab)
   tab.click("Do it")
   expect (drawn_word(tab), weights(tab)) == ("FEADCB", "90, 80 and 70")
-  expect nudge_answer(tab).ends_with("from a crossing") and tab.stored(:local, "journal") == before
+  expect nudge_answer(tab).ends_with("from a crossing") and all_stored(tab) == before
 }
 
 test "if no arch will do behind this leader, a nudge says to swap, and goes on after that" {

@@ -1,7 +1,7 @@
 // A nudge's three steps, and where they lead.
 import test_tabs { BrowserTab, css, wait }
 import ./helpers {
-  ask_for_nudge, drawn_word, follow_nudge, nudge_answer, nudge_says, on_route, open_at,
+  all_stored, ask_for_nudge, drawn_word, follow_nudge, nudge_answer, nudge_says, on_route, open_at,
   open_journal, saved, send,
 }
 import ./charted
@@ -35,14 +35,14 @@ test "after a collapse, a nudge calls the climbers back and mends the arch in th
   tab = open_at(2, "FEADCB")
   send(tab)
   expect tab.is_visible("It hinged open")
-  before = tab.stored(:local, "journal")
+  before = all_stored(tab)
   expect ask_for_nudge(tab) == "1 change from a crossing" and tab.is_visible("Send the climbers")
   expect marks(tab) == ["B", "", "B"] and outline(tab) == []
   tab.click("Show me")
   expect marks(tab) == ["B", "", "B"] and outline(tab) == outline_of(2, "FEBADC")
   expect tab.attribute(css(".new-place"), "points") == outline(tab)[2]
   expect nudge_says(tab) == "Move B between E and A" and drawn_word(tab) == "FEADCB"
-  expect tab.stored(:local, "journal") == before and tab.is_disabled("Undo")
+  expect all_stored(tab) == before and tab.is_disabled("Undo")
   tab.click("Do it")
   expect (drawn_word(tab), saved(tab).arches[2], nudge_says(tab)) == ("FEBADC", "FEBADC", will_do)
   expect marks(tab) == ["", "", ""] and outline(tab) == []

@@ -1,18 +1,12 @@
 // What outlasts a killed browser. test/killed.mjs kills a real one, and these tests stand in for
 // that: local storage goes back to an earlier state, and then `:unsent` gets its latest texts back.
 import random
-import test_tabs { BrowserTab, TabStorageArea, open_tab }
-import ./helpers { cross, drawn_word, lay, on_route, open_journal, travel, weights }
+import test_tabs { BrowserTab, open_tab }
+import ./helpers {
+  Stored, all_stored, cross, drawn_word, lay, on_route, open_journal, travel, weights,
+}
 
 with test_tabs
-
-data Stored { area: TabStorageArea, key: Text, text: Text? }
-
-fn all_stored(tab: BrowserTab) -> List<Stored> {
-  [TabStorageArea.local, :unsent].flat_map(area => {
-    tab.stored_keys(area).map(key => Stored { area, key, text: tab.stored(area, key) })
-  })
-}
 
 // Opens another browser, which has what this one had written to disk. `meanwhile` is what the
 // player does in the moment before the rest comes back.

@@ -1,5 +1,5 @@
 import test_tabs { css, open_tab, role }
-import ./helpers { dot, drawn_word, lay, open_at, send, travel, weights }
+import ./helpers { dot, drawn_word, lay, lay_from_another_tab, open_at, send, travel, weights }
 import ./spot
 
 with test_tabs
@@ -90,7 +90,7 @@ test "a held shortcut does what one press does, apart from Undo and Redo, which 
 
   // The arch lands and isn't the guide's, and there's plenty to undo and to redo.
   for tab in [held, pressed] {
-    tab.store(:local, "journal", `{"arches":[[1,"DAB"]]}`)
+    lay_from_another_tab(tab, 1, "DAB")
     for control in ["Add C", "Add E", "Flip A", "Flip B", "Flip C"] { tab.click(control) }
     for _ in 0..3 { tab.press("ctrl+z") }
   }
