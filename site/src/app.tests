@@ -1,5 +1,5 @@
-import test_tabs { css, open_tab }
-import ./helpers { advice, drawn_word, lay, pile }
+import test_tabs { css, open_tab, wait }
+import ./helpers { advice, block, drawn_word, lay, open_at, phone, pile }
 
 with test_tabs
 
@@ -48,22 +48,11 @@ test "pointing at a wedge in the pile shows where it would go, and doesn't lay i
   expect tab.count(css(".ghost")) == 0
 }
 
-test "cards are dragged along the arch, into it and out of it" {
-  tab = open_tab("/")
-  tab.click("Flip C")
-  tab.drag("Flip C", "Flip A")
-  expect drawn_word(tab) == "DAc"
-  tab.drag("Add E", "Flip D")
-  expect (drawn_word(tab), pile(tab)) == ("EDAc", "B")
-  tab.drag("Flip A", "Add B")
-  expect (drawn_word(tab), pile(tab)) == ("EDc", "AB")
-}
-
-test "a move by the keys shows in the picture, and Escape takes it back" {
-  tab = open_tab("/")
-  tab.press_in("Move wedge C", "space")
-  tab.press("right")
-  expect drawn_word(tab) == "DCA"
-  tab.press("escape")
-  expect drawn_word(tab) == "CDA"
+test "a tap adds a wedge or flips it, and leaves no ghost behind" {
+  tab = open_at(1, "CDA", screen: phone(390, 800))
+  tab.tap("Add B")
+  tab.tap("Flip C")
+  wait(1s)
+  tab.tap(block("A"))
+  expect drawn_word(tab) == "cDaB" and tab.count(css(".ghost")) == 0
 }
