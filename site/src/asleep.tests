@@ -1,10 +1,10 @@
 // A tab that slept, and so didn't hear what another tab saved.
-import test_tabs { BrowserTab, open_tab, wait }
+import test_tabs { BrowserTab, css, open_tab, wait }
 import ./helpers {
-  block, drawn_word, lay_from_another_tab, lead_from_another_tab, open_at, open_journal, saved,
-  score_from_another_tab, travel, weights,
+  all_stored, block, drawn_word, lay_from_another_tab, lead_from_another_tab, nudge_answer, open_at,
+  open_journal, ready_to_do_it, saved, score_from_another_tab, travel, weights,
 }
-import ./journal { Score }
+import ./journal { Score, Stars }
 
 with test_tabs
 
@@ -137,4 +137,49 @@ test "a tab that slept through a swap scores its crossing with the leader who ma
   tab.click("Skip to the end")
   expect saved(tab).scores[2] == Score { margin: 6, stars: 1, arch: "FDACEB", leader: 1 }
   expect weights(tab) == "80, 70 and 90" and tab.is_visible("Send the climbers")
+}
+
+test "a tab that was asleep while another built doesn't erase that arch" {
+  tab = open_tab("/")
+  tab.click("Flip D")
+  lay_from_another_tab(tab, 1, "EBADC", is_heard: false)
+  (control, word) = each(("Flip C", "EBADc"), ("Undo", "EBADC"))
+  tab.click(control)
+  tab.reload()
+  expect drawn_word(tab) == word
+}
+
+test "in a tab that slept through a change of the arch, each step of a nudge only starts on the new arch" {
+  tab = open_at(2, "FEADCB")
+  presses = each(0..3)
+  for _ in 0..presses {
+    tab.press("n")
+    wait(50ms)
+  }
+
+  lay_from_another_tab(tab, 2, "FBCA", is_heard: false)
+  before = all_stored(tab)
+  tab.click(["Nudge", "Show me", "Do it"][presses])
+  expect drawn_word(tab) == "FBCA" and all_stored(tab) == before
+  expect nudge_answer(tab) == "2 changes from a crossing" and tab.is_disabled("Undo")
+  expect tab.texts(css(".nudged text")) == ["D"]
+}
+
+test "in a tab that slept through a change of the stars, Do it changes nothing" {
+  (stars, said) = each((1, "1 change from another star"), (3, ""))
+  tab = ready_to_do_it()
+  score_from_another_tab(tab, 2, Score { margin: 20, stars: Stars(stars) }, is_heard: false)
+  before = all_stored(tab)
+  tab.click("Do it")
+  expect (drawn_word(tab), nudge_answer(tab)) == ("FEADCB", said)
+  expect all_stored(tab) == before
+}
+
+test "in a tab that slept through a change of the leader, Do it changes nothing" {
+  tab = ready_to_do_it()
+  lead_from_another_tab(tab, 2, 1, is_heard: false)
+  before = all_stored(tab)
+  tab.click("Do it")
+  expect (drawn_word(tab), weights(tab)) == ("FEADCB", "90, 80 and 70")
+  expect nudge_answer(tab).ends_with("from a crossing") and all_stored(tab) == before
 }

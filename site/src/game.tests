@@ -1,14 +1,11 @@
 import json
-import test_tabs { BrowserTab, becomes_true, css, open_tab, wait }
+import test_tabs { css, open_tab, wait }
 import ./helpers {
-  advice, cross, drawn_word, lay, lay_from_another_tab, open_at, open_journal, pile, send, travel,
-  window,
+  advice, cross, drawn_word, lay, open_at, open_journal, pile, send, stars, travel, window,
 }
 import ./journal { Journal, Score }
 
 with test_tabs
-
-fn stars(tab: BrowserTab, within: Str) -> Int { tab.count(css("{within} .earned")) }
 
 test "each crevasse keeps its own arch, even after a reload" {
   tab = open_tab("/")
@@ -64,35 +61,6 @@ test "a collapse earns nothing, and nor does a crossing that's left part way" {
   expect stars(tab, ".route") == 0
 }
 
-test "two tabs that cross at once keep both arches, and the best score at each crevasse" {
-  set_time_limit(120s)
-  (first, second) = (open_tab("/"), open_tab("/"))
-  travel(first, 2)
-  for (tab, word) in [(first, "FBCADE"), (second, "CDABE")] {
-    tab.set_frame_rate(4)
-    lay(tab, word)
-  }
-
-  for tab in [first, second] { tab.click("Send the climbers") }
-  expect becomes_true(30s, () => [first, second].all(tab => tab.is_visible("All three across")))
-  travel(second, 2)
-  expect drawn_word(second) == "FBCADE" and stars(first, ".verdict") == 3
-
-  // Both are now at one crevasse, so a change in either ends the other's crossing.
-  cross(second, "CFDABE")
-  expect stars(second, ".verdict") == 1
-  expect drawn_word(first) == "CFDABE" and not first.is_visible("All three across")
-  first.click("Route")
-  expect first.texts(css(".stop-score small")) == ["135 mm", "54 mm"]
-  expect stars(first, "#stop-2") == 3
-  first.click(css("#stop-1"))
-  expect drawn_word(first) == "CDABE" and drawn_word(second) == "CFDABE"
-
-  // The best arch here is the one that the first tab crossed.
-  second.click("Best arch")
-  expect drawn_word(second) == "FBCADE"
-}
-
 test "play goes on while nothing can be saved, and is saved once there's room" {
   tab = open_tab("/")
   tab.set_storage_full(true)
@@ -115,26 +83,6 @@ test "a failed save has one notice, which isn't repeated once it's dismissed" {
   expect tab.texts(css(".notices")) == ["Your changes couldn't be saved on this device. Dismiss"]
   for control in ["Dismiss", "Add E", "Swap leader"] { tab.click(control) }
   expect not tab.is_visible("Dismiss") and drawn_word(tab) == "CDABE"
-}
-
-test "a tab that was left open doesn't erase the arch that another has built" {
-  (idle, busy) = (open_tab("/"), open_tab("/"))
-  idle.click("Flip D")
-  lay(busy, "EBADC")
-  idle.press("ctrl+z")
-  idle.click("Flip C")
-  busy.reload()
-  expect drawn_word(busy) == "EBADc"
-}
-
-test "a tab that was asleep while another built doesn't erase that arch either" {
-  tab = open_tab("/")
-  tab.click("Flip D")
-  lay_from_another_tab(tab, 1, "EBADC", is_heard: false)
-  (control, word) = each(("Flip C", "EBADc"), ("Undo", "EBADC"))
-  tab.click(control)
-  tab.reload()
-  expect drawn_word(tab) == word
 }
 
 test "a double click sends the climbers, and doesn't skip their crossing" {

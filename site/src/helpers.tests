@@ -94,14 +94,17 @@ pub fn cross(tab: BrowserTab, word: Str) {
   send(tab)
 }
 
+// The stars that are lit inside the element that this selector names.
+pub fn stars(tab: BrowserTab, within: Str) -> Int { tab.count(css("{within} .earned")) }
+
 // The stars and the margin that the route shows for a crevasse, which has no margin until it's
 // crossed.
 pub fn on_route(tab: BrowserTab, number: Int) -> (Int, Text) {
   tab.click("Route")
-  stars = tab.count(css("#stop-{number} .earned"))
+  earned = stars(tab, "#stop-{number}")
   margin = tab.texts(css("#stop-{number} .stop-score small")).join("")
   tab.click("Close")
-  (stars, margin)
+  (earned, margin)
 }
 
 pub fn saved(tab: BrowserTab) -> Journal {
@@ -170,6 +173,18 @@ pub fn follow_nudge(tab: BrowserTab) -> (Text, Text) {
   tab.click("Do it")
   (said, drawn_word(tab))
 }
+
+// At crevasse 2, with FEADCB laid and a nudge's Do it next.
+pub fn ready_to_do_it() -> BrowserTab {
+  tab = open_at(2, "FEADCB")
+  _ = ask_for_nudge(tab)
+  tab.click("Show me")
+  expect nudge_says(tab) == "Move B between E and A" and nudge_marks(tab) == 3
+  tab
+}
+
+// How many of its marks are drawn, of the card's, the block's and the outline.
+pub fn nudge_marks(tab: BrowserTab) -> Int { tab.count(css(".nudged, .proposal")) }
 
 // The weights as the heading lists them.
 pub fn weights(tab: BrowserTab) -> Text {

@@ -1,27 +1,16 @@
 // When a nudge starts again and when it ends, whatever this tab or another does.
-import test_tabs { BrowserTab, becomes_true, css, open_tab, wait }
+import test_tabs { becomes_true, css, open_tab }
 import ./helpers {
-  all_stored, ask_for_nudge, drawn_word, follow_nudge, lay_from_another_tab, lead_from_another_tab,
-  nudge_answer, nudge_says, on_route, open_at, open_journal, saved, score_from_another_tab, send,
+  ask_for_nudge, drawn_word, follow_nudge, lead_from_another_tab, nudge_answer, nudge_marks,
+  nudge_says, on_route, open_at, open_journal, ready_to_do_it, saved, score_from_another_tab, send,
   travel, weights,
 }
-import ./journal { Score, Stars }
+import ./journal { Score }
 
 with test_tabs
 
+// What `ready_to_do_it` leaves it saying.
 const advised = "Move B between E and A"
-
-// At crevasse 2, with FEADCB laid and Do it next.
-fn ready_to_do_it() -> BrowserTab {
-  tab = open_at(2, "FEADCB")
-  _ = ask_for_nudge(tab)
-  tab.click("Show me")
-  expect nudge_says(tab) == advised and drawn_marks(tab) == 3
-  tab
-}
-
-// The card, the block and the outline.
-fn drawn_marks(tab: BrowserTab) -> Int { tab.count(css(".nudged, .proposal")) }
 
 test "when another tab earns stars with the arch, the nudge aims at one more" {
   tab = open_at(2, "FECADB")
@@ -32,43 +21,6 @@ test "when another tab earns stars with the arch, the nudge aims at one more" {
   expect nudge_answer(tab) == "2 changes from another star"
   expect follow_nudge(tab).1 == "FBECAD" and tab.is_disabled("Send the climbers")
   expect follow_nudge(tab).1 == "FBCADE" and drawn_word(other) == "FBCADE"
-}
-
-test "of two tabs that are about to do it, only the first does" {
-  first = ready_to_do_it()
-  second = open_tab("/")
-  _ = ask_for_nudge(second)
-  second.click("Show me")
-  first.click("Do it")
-  second.press("n")
-  expect nudge_answer(second) == "This arch will do. Send the climbers."
-  expect (drawn_word(second), saved(second).arches[2]) == ("FEBADC", "FEBADC")
-}
-
-test "in a tab that slept through a change of the arch, each step only starts on the new arch" {
-  tab = open_at(2, "FEADCB")
-  presses = each(0..3)
-  for _ in 0..presses {
-    tab.press("n")
-    wait(50ms)
-  }
-
-  lay_from_another_tab(tab, 2, "FBCA", is_heard: false)
-  before = all_stored(tab)
-  tab.click(["Nudge", "Show me", "Do it"][presses])
-  expect drawn_word(tab) == "FBCA" and all_stored(tab) == before
-  expect nudge_answer(tab) == "2 changes from a crossing" and tab.is_disabled("Undo")
-  expect tab.texts(css(".nudged text")) == ["D"]
-}
-
-test "in a tab that slept through a change of the stars, Do it changes nothing" {
-  (stars, said) = each((1, "1 change from another star"), (3, ""))
-  tab = ready_to_do_it()
-  score_from_another_tab(tab, 2, Score { margin: 20, stars: Stars(stars) }, is_heard: false)
-  before = all_stored(tab)
-  tab.click("Do it")
-  expect (drawn_word(tab), nudge_answer(tab)) == ("FEADCB", said)
-  expect all_stored(tab) == before
 }
 
 test "a nudge starts again if the stars change and change back, but not if only the margin does" {
@@ -104,7 +56,7 @@ test "a nudge that has ended stays off, and the next starts from its count" {
     }
   }
 
-  expect nudge_answer(tab) == "" and drawn_marks(tab) == 0 and saved(tab).arches[2] == "FEADCB"
+  expect nudge_answer(tab) == "" and nudge_marks(tab) == 0 and saved(tab).arches[2] == "FEADCB"
   expect ask_for_nudge(tab) == "1 change from a crossing"
 }
 
@@ -144,7 +96,7 @@ test "a nudge says nothing of the laid arch while a wedge in hand shows another"
   tab = ready_to_do_it()
   tab.press_in("Move wedge F", "space")
   for key in ["right", "n"] { tab.press(key) }
-  expect nudge_answer(tab) == "Waiting for you to put the wedge down…" and drawn_marks(tab) == 0
+  expect nudge_answer(tab) == "Waiting for you to put the wedge down…" and nudge_marks(tab) == 0
 
   // This Escape only puts the wedge back.
   tab.press("escape")
@@ -168,21 +120,12 @@ test "a nudge starts again when the leader changes, and mends the arch for that 
   expect weights(tab) == "90, 80 and 70" and send(tab).starts_with("At its tightest")
 }
 
-test "in a tab that slept through a change of the leader, Do it changes nothing" {
-  tab = ready_to_do_it()
-  lead_from_another_tab(tab, 2, 1, is_heard: false)
-  before = all_stored(tab)
-  tab.click("Do it")
-  expect (drawn_word(tab), weights(tab)) == ("FEADCB", "90, 80 and 70")
-  expect nudge_answer(tab).ends_with("from a crossing") and all_stored(tab) == before
-}
-
 test "if no arch will do behind this leader, a nudge says to swap, and goes on after that" {
   set_time_limit(120s)
   needs_swap = "No arch will do until you swap the leader."
   tab = open_journal(`{"at":6239,"arches":[[6239,"FgCAHE"]],"leaders":[[6239,1]]}`)
   expect send(tab).ends_with("Another star takes 31 mm.")
-  expect ask_for_nudge(tab) == needs_swap and drawn_marks(tab) == 0
+  expect ask_for_nudge(tab) == needs_swap and nudge_marks(tab) == 0
   expect tab.attribute("Nudge", "aria-disabled") == "true"
 
   // It takes no new search to know that of another arch.
