@@ -1,6 +1,7 @@
+// Sending the climbers, and watching them cross.
 import test_tabs { BrowserTab, css, open_tab, wait }
 import ./charted
-import ./helpers { advice, dot, feet, lay }
+import ./helpers { advice, dot, feet, lay, pile }
 import ./spot
 
 with test_tabs
@@ -67,4 +68,13 @@ test "someone who asked for less motion gets the result at once" {
   tab.set_reduced_motion(true)
   tab.click("Send the climbers")
   expect tab.is_visible("All three across")
+}
+
+test "a double click sends the climbers, and doesn't skip their crossing" {
+  tab = open_tab("/")
+  lay(tab, "CDABE")
+  tab.double_click("Send the climbers")
+  tab.click("Skip to the end")
+  tab.click("Next crevasse")
+  expect tab.texts(css("header h2")) == ["2 Thin Morning"] and pile(tab) == "ABCDEF"
 }

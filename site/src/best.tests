@@ -1,7 +1,7 @@
 // Keeping the arch that earned the best score, and laying it again.
-import test_tabs { BrowserTab, css, open_tab, wait }
+import test_tabs { BrowserTab, open_tab, wait }
 import ./helpers {
-  advice, cross, drawn_word, feet, lay, on_route, open_at, open_journal, phone, pile, send, travel,
+  advice, cross, drawn_word, feet, lay, on_route, open_journal, pile, send, travel,
 }
 
 with test_tabs
@@ -100,10 +100,4 @@ test "a wedge that's in hand as the crossing ends doesn't change the arch that's
   wait(15s)
   tab.press("space")
   expect drawn_word(tab) == "DCABE" and best_arch(tab) == "CDABE"
-}
-
-test "the tools fit in one row on a phone" {
-  tab = open_at(1, "CDA", screen: phone(360, 740))
-  boxes = tab.bounding_boxes(css(".tools button"))
-  expect boxes.size == 7 and boxes.all(box => box.y == boxes[0].y and box.x + box.width < 360.0)
 }

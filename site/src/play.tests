@@ -1,8 +1,9 @@
-// Plays the page beside a model in which an arch is just a word, and a leader is a count of swaps.
+// Plays the page at random, and beside a model in which an arch is just a word, and a leader is a
+// count of swaps.
 import random { Rng }
 import test_tabs { open_tab }
 import ./helpers {
-  cross, drawn_word, lay_from_another_tab, lead_from_another_tab, pile, saved, send, travel,
+  cross, drawn_word, lay, lay_from_another_tab, lead_from_another_tab, pile, saved, send, travel,
   weights,
 }
 import ./lineup { Leader }
@@ -201,4 +202,12 @@ test "whatever the player does, the picture, the pile, the leader and the best a
         == place.best
     }
   }
+}
+
+test "random play never breaks the page" {
+  set_time_limit(480s)
+  tab = open_tab("/")
+  tab.set_frame_rate(4)
+  lay(tab, "CDABE")
+  tab.run_random_steps(120)
 }

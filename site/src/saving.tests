@@ -1,12 +1,79 @@
-// What outlasts a killed browser. test/killed.mjs kills a real one, and these tests stand in for
-// that: local storage goes back to an earlier state, and then `:unsent` gets its latest texts back.
+// What's saved: after a reload, in full storage, by hand, and through a killed browser.
+import json
 import random
-import test_tabs { BrowserTab, open_tab }
+import test_tabs { BrowserTab, css, open_tab }
 import ./helpers {
-  Stored, all_stored, cross, drawn_word, lay, on_route, open_journal, travel, weights,
+  Stored, all_stored, cross, drawn_word, lay, on_route, open_journal, pile, stars, travel, weights,
 }
+import ./journal { Journal, Score }
 
 with test_tabs
+
+test "each crevasse keeps its own arch, even after a reload" {
+  tab = open_tab("/")
+  lay(tab, "")
+  travel(tab, 3)
+  lay(tab, "FeC")
+  tab.reload()
+  expect tab.texts(css("header h2")) == ["3 Wrong Way Up"] and drawn_word(tab) == "FeC"
+  travel(tab, 1)
+  expect (drawn_word(tab), pile(tab)) == ("", "ABCDE")
+}
+
+test "play goes on while nothing can be saved, and is saved once there's room" {
+  tab = open_tab("/")
+  tab.set_storage_full(true)
+  tab.click("Add B")
+  tab.click("Flip D")
+  tab.click("Undo")
+  travel(tab, 2)
+  travel(tab, 1)
+  expect drawn_word(tab) == "CDAB"
+  tab.set_storage_full(false)
+  tab.click("Add E")
+  tab.reload()
+  expect drawn_word(tab) == "CDABE"
+}
+
+test "a failed save has one notice, which isn't repeated once it's dismissed" {
+  tab = open_tab("/")
+  tab.set_storage_full(true)
+  tab.click("Add B")
+  expect tab.texts(css(".notices")) == ["Your changes couldn't be saved on this device. Dismiss"]
+  for control in ["Dismiss", "Add E", "Swap leader"] { tab.click(control) }
+  expect not tab.is_visible("Dismiss") and drawn_word(tab) == "CDABE"
+}
+
+test "a journal that's been tampered with can't use a wedge twice" {
+  tab = open_tab("/")
+  tab.store(:local, "journal", `{"at":-4,"arches":[[1,"AAaZb"]]}`)
+  tab.reload()
+  expect (drawn_word(tab), pile(tab)) == ("Ab", "CDE")
+}
+
+type Scores = List<(Int, Score)> where it.size <= 3
+
+test "any journal that can be read opens at a crevasse, with its scores on the route" (
+  at: Int,
+  word: Text,
+  scores: Scores,
+) {
+  set_time_limit(120s)
+  written = Journal {
+    at,
+    arches: Map.of([at], key => (key, word)),
+    scores: Map.of(scores, it => it),
+  }
+
+  tab = open_journal(json.encode(written))
+  expect tab.texts(css("header .count")) == ["{max(at, 1)}"] and tab.count(css(".far-range")) == 1
+  tab.click("Route")
+  expect stars(tab, ".route")
+    == written.scores.keys().filter(key => key >= 1).sum(key => Int(written.scores[key].stars))
+}
+
+// test/killed.mjs kills a real browser, and the rest of these tests stand in for that: local
+// storage goes back to an earlier state, and then `:unsent` gets its latest texts back.
 
 // Opens another browser, which has what this one had written to disk. `meanwhile` is what the
 // player does in the moment before the rest comes back.

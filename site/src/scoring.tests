@@ -1,10 +1,54 @@
-// Every finished crossing is scored, and by the guide of its own crevasse.
+// The stars and the margin that a crossing earns, and that every finished crossing is scored.
 import test_tabs { becomes_true, css, open_tab, wait }
 import ./helpers {
-  advice, cross, drawn_word, lay_from_another_tab, on_route, open_at, saved, send, travel,
+  advice, cross, drawn_word, lay, lay_from_another_tab, on_route, open_at, saved, send, stars,
+  travel,
 }
 
 with test_tabs
+
+test "a closer crossing earns fewer stars, and the route keeps the best" {
+  tab = open_tab("/")
+  travel(tab, 2)
+  cross(tab, "CFDABE")
+  expect advice(tab)
+    == "At its tightest, the line had 0 mm of snow to spare. Another star takes 22 mm."
+  expect stars(tab, ".verdict") == 1
+  cross(tab, "FBCADE")
+  expect stars(tab, ".verdict") == 3
+  cross(tab, "CFDABE")
+  tab.click("Route")
+  expect stars(tab, "#stop-2") == 3 and stars(tab, "#stop-1") == 0
+  expect tab.texts(css(".stop-score small")) == ["54 mm"]
+}
+
+// The guide's arch has 54 mm to spare, so the second star comes at 22 mm and the third at 44 mm.
+test "the route shows the stars that each better crossing earned, after a reload too" {
+  tab = open_tab("/")
+  travel(tab, 2)
+  for (word, earned) in [("CFDABE", 1), ("BEFADC", 2), ("FBCADE", 3)] {
+    cross(tab, word)
+    expect stars(tab, ".verdict") == earned
+    tab.reload()
+    tab.click("Route")
+    expect stars(tab, "#stop-2") == earned and stars(tab, ".route") == earned
+    tab.click("Close")
+  }
+}
+
+test "a collapse earns nothing, and nor does a crossing that's left part way" {
+  tab = open_tab("/")
+  tab.set_frame_rate(10)
+  lay(tab, "CDABE")
+  tab.click("Send the climbers")
+  wait(1s)
+  travel(tab, 2)
+  wait(10s)
+  cross(tab, "FEADCB")
+  expect tab.is_visible("It hinged open") and not tab.is_visible("Next crevasse")
+  tab.click("Route")
+  expect stars(tab, ".route") == 0
+}
 
 type Ending =
   | watched
@@ -68,15 +112,15 @@ test "at each crevasse, the stars that are saved are its own, and the best arch 
   tab = open_at(1, "EDCAB")
   if number != 1 { send(tab) }
   travel(tab, number)
-  for (_, word, margin, stars) in crossings.filter(it => it.0 == number) {
+  for (_, word, margin, earned) in crossings.filter(it => it.0 == number) {
     lay_from_another_tab(tab, number, word)
     send(tab)
     lay_from_another_tab(tab, number, "")
     tab.reload()
-    expect on_route(tab, number) == (stars, "{margin} mm")
+    expect on_route(tab, number) == (earned, "{margin} mm")
     tab.click("Best arch")
     send(tab)
-    expect drawn_word(tab) == word and tab.count(css(".verdict .earned")) == stars
+    expect drawn_word(tab) == word and stars(tab, ".verdict") == earned
     expect advice(tab).starts_with("At its tightest, the line had {margin} mm")
   }
 }

@@ -1,8 +1,8 @@
 // What has to be in sight, on screens of several shapes.
 import test_tabs { BoundingBox, BrowserTab, css, wait }
 import ./helpers {
-  Screen, drawn_word, lay_from_another_tab, lead_from_another_tab, open_at, phone, send, weights,
-  window,
+  Screen, cross, drawn_word, lay_from_another_tab, lead_from_another_tab, open_at, phone, send,
+  weights, window,
 }
 import ./lineup { Leader }
 
@@ -204,4 +204,18 @@ test "on a phone either way up, the widest arch, its cards, the checks and the b
   tab = open_at(8, "IdFaEBHCG", screen: screen)
   expect_in_the_clear(tab, screen, 9)
   expect_apart(tab, screen, ".swap, .sortable-row, .checks > div, .advice, .buttons button", 15)
+}
+
+test "the widest crevasse fits a phone" {
+  tab = open_at(8, "", screen: window(360, 740))
+  cross(tab, "IdFaEBHCG")
+  expect not tab.overflows_horizontally(css("html"))
+  expect tab.bounding_boxes(css(".world > .block"))
+    .all(box => 0.0 < box.x and box.x + box.width < 360.0)
+}
+
+test "the tools fit in one row on a phone" {
+  tab = open_at(1, "CDA", screen: phone(360, 740))
+  boxes = tab.bounding_boxes(css(".tools button"))
+  expect boxes.size == 7 and boxes.all(box => box.y == boxes[0].y and box.x + box.width < 360.0)
 }

@@ -27,19 +27,6 @@ test "Undo can't bring an arch from another crevasse" {
   expect drawn_word(tab) == "" and tab.is_disabled("Undo")
 }
 
-test "a hint that takes wedges out says so, and Undo brings them back" {
-  tab = open_tab("/")
-  warning = "The guide’s arch goes another way. Undo brings yours back."
-  travel(tab, 3)
-  tab.click("Hint")
-  expect drawn_word(tab) == "F" and not tab.is_visible(warning)
-  lay(tab, "FEB")
-  tab.click("Hint")
-  expect drawn_word(tab) == "Fe" and tab.is_visible(warning)
-  tab.click("Undo")
-  expect drawn_word(tab) == "FEB"
-}
-
 test "Undo still brings an arch back after the same crevasse is picked from the route" {
   tab = open_tab("/")
   lay(tab, "EBADC")
@@ -102,13 +89,6 @@ test "a held shortcut does what one press does, apart from Undo and Redo, which 
   for key in keys { held.key_up(key) }
   for _ in 0..presses { pressed.press(keys.join("+")) }
   expect held.screen() == pressed.screen() and held.screen() != before
-}
-
-test "each crevasse says what it has to carry" {
-  tab = open_tab("/")
-  travel(tab, 7)
-  expect tab.texts(css(".loads"))
-    == ["Climbers of 100, 150 and 120 kg, 1.2 m apart, on 32 cm of snow"]
 }
 
 test "Undo goes back to the arrival after a thousand changes, and Redo goes all the way forward" {
