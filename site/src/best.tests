@@ -1,7 +1,8 @@
 // Keeping the arch that earned the best score, and laying it again.
 import test_tabs { BrowserTab, open_tab, wait }
 import ./helpers {
-  advice, cross, drawn_word, feet, lay, on_route, open_journal, pile, send, travel,
+  advice, collapses, cross, drawn_word, feet, lay, on_route, open_journal, pile, send, stands,
+  travel, weights,
 }
 
 with test_tabs
@@ -100,4 +101,24 @@ test "a wedge that's in hand as the crossing ends doesn't change the arch that's
   wait(15s)
   tab.press("space")
   expect drawn_word(tab) == "DCABE" and best_arch(tab) == "CDABE"
+}
+
+test "Best arch brings back the leader too, in one change, and earns its score again" {
+  tab = open_journal(
+    `{"at":2,"arches":[[2,"FB"]],"scores":[[2,{"margin":6,"stars":1,"arch":"FDACEB","leader":1}]]}`
+  )
+  tab.click("Best arch")
+  expect (drawn_word(tab), weights(tab)) == ("FDACEB", "90, 80 and 70")
+  expect send(tab) == stands(6, next_star: 22) and tab.is_disabled("Best arch")
+  tab.click("Undo")
+  expect (drawn_word(tab), weights(tab)) == ("FB", "70, 90 and 80") and tab.is_disabled("Undo")
+}
+
+test "an older journal's best arch is crossed in the first order, whoever was leading" {
+  tab = open_journal(
+    `{"at":2,"arches":[[2,"BCEFAD"]],"leaders":[[2,1]],"scores":[[2,{"margin":7,"stars":1,"arch":"BCEFAD"}]]}`
+  )
+  expect send(tab) == collapses
+  tab.click("Best arch")
+  expect weights(tab) == "70, 90 and 80" and send(tab) == stands(7, next_star: 22)
 }

@@ -75,8 +75,7 @@ pub fn travel(tab: BrowserTab, number: Int) {
 // A click or a tap scrolls its button into sight, and a key doesn't.
 pub type Device = mouse | finger | keys
 
-// Sends the climbers and skips to the end. Returns what the page says of a crossing that stood, or
-// else "It hinged open".
+// Sends the climbers and skips to the end. Returns `collapses`, or a sentence as `stands` words it.
 pub fn send(tab: BrowserTab, by: Device = :mouse) -> ignorable Text {
   for button in ["Send the climbers", "Skip to the end"] {
     match by {
@@ -86,7 +85,14 @@ pub fn send(tab: BrowserTab, by: Device = :mouse) -> ignorable Text {
     }
   }
 
-  if tab.is_visible("It hinged open") { "It hinged open" } else { advice(tab) }
+  if tab.is_visible(collapses) { collapses } else { advice(tab) }
+}
+
+pub const collapses = "It hinged open"
+
+pub fn stands(margin: Int, next_star: Int? = none) -> Text {
+  said = "At its tightest, the line had {margin} mm of snow to spare."
+  if next_star is some(needed) { "{said} Another star takes {needed} mm." } else { said }
 }
 
 pub fn cross(tab: BrowserTab, word: Str) {

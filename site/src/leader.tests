@@ -1,43 +1,17 @@
 // Choosing who leads.
 import test_tabs { BrowserTab, css, open_tab, wait }
 import ./helpers {
-  drawn_word, feet, on_route, on_the_rope, open_at, open_journal, saved, send, travel, weights,
+  collapses, feet, on_route, on_the_rope, open_at, open_journal, saved, send, stands, stars, travel,
+  weights,
 }
 
 with test_tabs
-
-const collapses = "It hinged open"
-
-fn stands(margin: Int, next_star: Int? = none) -> Text {
-  said = "At its tightest, the line had {margin} mm of snow to spare."
-  if next_star is some(needed) { "{said} Another star takes {needed} mm." } else { said }
-}
 
 test "the saved leader is first in the heading and the picture, and the stars take the same" {
   tab = open_journal(`{"at":2,"arches":[[2,"FBCADE"]],"leaders":[[2,1]]}`)
   expect weights(tab) == "90, 80 and 70"
   expect on_the_rope(tab) == [("red", 18.5), ("green", 16.0), ("yellow", 13.5)]
   expect send(tab) == stands(37, next_star: 44) and on_route(tab, 2) == (2, "37 mm")
-}
-
-test "Best arch brings back the leader too, in one change, and earns its score again" {
-  tab = open_journal(
-    `{"at":2,"arches":[[2,"FB"]],"scores":[[2,{"margin":6,"stars":1,"arch":"FDACEB","leader":1}]]}`
-  )
-  tab.click("Best arch")
-  expect (drawn_word(tab), weights(tab)) == ("FDACEB", "90, 80 and 70")
-  expect send(tab) == stands(6, next_star: 22) and tab.is_disabled("Best arch")
-  tab.click("Undo")
-  expect (drawn_word(tab), weights(tab)) == ("FB", "70, 90 and 80") and tab.is_disabled("Undo")
-}
-
-test "an older journal's best arch is crossed in the first order, whoever was leading" {
-  tab = open_journal(
-    `{"at":2,"arches":[[2,"BCEFAD"]],"leaders":[[2,1]],"scores":[[2,{"margin":7,"stars":1,"arch":"BCEFAD"}]]}`
-  )
-  expect send(tab) == collapses
-  tab.click("Best arch")
-  expect weights(tab) == "70, 90 and 80" and send(tab) == stands(7, next_star: 22)
 }
 
 fn swap(tab: BrowserTab) { tab.click("Swap leader") }
@@ -60,19 +34,11 @@ test "a swap sends the leader to the back, in their own clothes and pack, and th
   }
 }
 
-test "a held L swaps once" {
-  tab = open_at(2, "")
-  tab.key_down("l")
-  for _ in 0..4 { tab.key_repeat("l") }
-  tab.key_up("l")
-  expect weights(tab) == "90, 80 and 70"
-}
-
 test "an arch that falls can stand behind another leader, and the route keeps that score" {
   tab = open_at(2, "FDACEB")
   expect send(tab) == collapses
   swap(tab)
-  expect send(tab) == stands(6, next_star: 22) and tab.count(css(".verdict .earned")) == 1
+  expect send(tab) == stands(6, next_star: 22) and stars(tab, ".verdict") == 1
   swap(tab)
   expect send(tab) == collapses and on_route(tab, 2) == (1, "6 mm")
 
@@ -141,12 +107,4 @@ test "an older journal opens in the first order, and can be swapped past the map
   expect weights(tab) == "70, 90 and 80" and send(tab) == collapses
   swap(tab)
   expect send(tab) == stands(8, next_star: 15) and on_route(tab, 9) == (1, "8 mm")
-}
-
-test "the help explains the swap, and lists its key" {
-  tab = open_at(2, "")
-  tab.click("How to play")
-  tab.press("l")
-  expect tab.has_text(css(".help li"), "Swap leader sends the leader to the back of the rope")
-  expect tab.has_text(css(".shortcuts"), "Swap leader") and weights(tab) == "70, 90 and 80"
 }

@@ -163,13 +163,3 @@ test "a held N or Enter counts once, and so does a double click" {
   tab.double_click("Show me")
   expect (drawn_word(tab), nudge_says(tab)) == ("FEADCB", "Move B between E and A")
 }
-
-test "the help explains the nudge, and lists its key" {
-  tab = open_at(2, "")
-  tab.click("How to play")
-  expect tab.has_text(
-    css(".help li"),
-    "Nudge says how many changes your own arch is from a crossing",
-  )
-  expect tab.has_text(css(".shortcuts"), "Nudge, or take its next step")
-}

@@ -1,3 +1,4 @@
+// The chart, and going back over a crossing with it.
 import test_tabs { BrowserTab, css, open_tab, wait }
 import ./charted
 import ./helpers { cross, dot, feet, lay, travel }

@@ -1,3 +1,4 @@
+// Where things are drawn in the picture.
 import test_tabs { css, open_tab }
 import ./helpers { block, lay, number_in, transform }
 

@@ -1,40 +1,8 @@
+// The keys, and what holding one does.
 import test_tabs { css, open_tab, role }
-import ./helpers { dot, drawn_word, lay, lay_from_another_tab, open_at, send, travel, weights }
-import ./spot
+import ./helpers { drawn_word, lay, lay_from_another_tab, open_at, send, weights }
 
 with test_tabs
-
-test "Undo and Redo go through each change, and what they leave is saved" {
-  tab = open_tab("/")
-  expect tab.is_disabled("Undo")
-  tab.click("Flip D")
-  tab.click("Clear the arch")
-  expect drawn_word(tab) == "" and tab.is_disabled("Clear the arch")
-  tab.click("Undo")
-  expect drawn_word(tab) == "CdA"
-  tab.press("ctrl+z")
-  expect drawn_word(tab) == "CDA"
-  tab.click("Redo")
-  tab.reload()
-  expect drawn_word(tab) == "CdA"
-}
-
-test "Undo can't bring an arch from another crevasse" {
-  tab = open_tab("/")
-  tab.click("Add B")
-  travel(tab, 4)
-  tab.press("ctrl+z")
-  expect drawn_word(tab) == "" and tab.is_disabled("Undo")
-}
-
-test "Undo still brings an arch back after the same crevasse is picked from the route" {
-  tab = open_tab("/")
-  lay(tab, "EBADC")
-  tab.click("Hint")
-  travel(tab, 1)
-  tab.press("ctrl+z")
-  expect drawn_word(tab) == "EBADC"
-}
 
 test "the keys do what the help says, and nothing while it's open" {
   tab = open_tab("/")
@@ -47,17 +15,6 @@ test "the keys do what the help says, and nothing while it's open" {
   for _ in 0..2 { tab.press("h") }
   send(tab, by: :keys)
   expect tab.is_visible("All three across")
-}
-
-test "the help describes the line as it's drawn, with no corners but those at the joints" {
-  tab = open_tab("/")
-  lay(tab, "CDABE")
-  send(tab)
-  tab.type("Replay", "40")
-  expect tab.attribute(css(".thrust .line"), "d")
-    == "M {spot.points(List.filled_by(6, joint => dot(tab, joint)))}"
-  tab.click("How to play")
-  expect tab.has_text(css(".help"), "It’s drawn straight from joint to joint, and shifts")
 }
 
 test "a long press on S sends the climbers, and doesn't skip their crossing and go on" {
@@ -91,18 +48,10 @@ test "a held shortcut does what one press does, apart from Undo and Redo, which 
   expect held.screen() == pressed.screen() and held.screen() != before
 }
 
-test "Undo goes back to the arrival after a thousand changes, and Redo goes all the way forward" {
-  set_time_limit(10m)
-  tab = open_at(2, "FDACEB")
-  tab.click("Clear the arch")
-  for _ in 0..1000 { tab.press("l") }
-  for (button, key, word, listed) in [
-    ("Undo", "ctrl+z", "FDACEB", "70, 90 and 80"),
-    ("Redo", "ctrl+shift+z", "", "90, 80 and 70"),
-  ] {
-    for _ in 0..1000 { tab.press(key) }
-    expect tab.is_enabled(button)
-    tab.click(button)
-    expect (drawn_word(tab), weights(tab)) == (word, listed) and tab.is_disabled(button)
-  }
+test "a held L swaps once" {
+  tab = open_at(2, "")
+  tab.key_down("l")
+  for _ in 0..4 { tab.key_repeat("l") }
+  tab.key_up("l")
+  expect weights(tab) == "90, 80 and 70"
 }

@@ -1,3 +1,4 @@
+// How a collapse is marked, in the picture, the words and the cards.
 import test_tabs { BrowserTab, becomes_true, css, open_tab, wait }
 import ./charted
 import ./helpers { advice, block, cross, drawn_word, lay, number_in, send, transform, travel }

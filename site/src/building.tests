@@ -1,3 +1,4 @@
+// Adding, flipping and taking out wedges, and what the panel says of an arch that hasn't landed.
 import test_tabs { css, open_tab, wait }
 import ./helpers { advice, block, drawn_word, lay, open_at, phone, pile }
 
