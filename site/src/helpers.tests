@@ -158,6 +158,8 @@ pub fn transform(tab: BrowserTab, target: Str) -> List<F64> {
 
 pub fn block(letter: Str) -> Text { css(".world > .block", text: letter) }
 
+pub const will_do = "This arch will do. Send the climbers."
+
 // What the nudge says just now, which is nothing if it's off.
 pub fn nudge_says(tab: BrowserTab) -> Text { tab.texts(css(".nudge .said")).join("") }
 

@@ -8,7 +8,7 @@ import ./forces
 import ./game
 import ./journal
 import ./nudge
-import ./nudging { NudgeButton, NudgeNote }
+import ./nudge_controls { NudgeButton, NudgeNote }
 import ./plan
 import ./replay { Replay }
 import ./route { StarRow }

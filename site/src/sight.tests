@@ -2,7 +2,7 @@
 import test_tabs { BoundingBox, BrowserTab, css, wait }
 import ./helpers {
   Screen, cross, drawn_word, lay_from_another_tab, lead_from_another_tab, open_at, phone, send,
-  weights, window,
+  weights, will_do, window,
 }
 import ./lineup { Leader }
 
@@ -133,7 +133,7 @@ test "on a phone that has no room to spare, a nudge doesn't push the buttons dow
   before = tab.bounding_box("Send the climbers")
   tab.press("n")
   wait(50ms)
-  expect tab.is_visible("This arch will do. Send the climbers.")
+  expect tab.is_visible(will_do)
   expect tab.bounding_box("Send the climbers").y < before.y + 0.5
 }
 

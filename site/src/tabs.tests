@@ -2,6 +2,7 @@
 import test_tabs { becomes_true, css, open_tab }
 import ./helpers {
   ask_for_nudge, cross, drawn_word, lay, nudge_answer, ready_to_do_it, saved, stars, travel,
+  will_do,
 }
 
 with test_tabs
@@ -52,6 +53,6 @@ test "of two tabs that are about to do it, only the first does" {
   second.click("Show me")
   first.click("Do it")
   second.press("n")
-  expect nudge_answer(second) == "This arch will do. Send the climbers."
+  expect nudge_answer(second) == will_do
   expect (drawn_word(second), saved(second).arches[2]) == ("FEBADC", "FEBADC")
 }
