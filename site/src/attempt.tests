@@ -1,7 +1,7 @@
 // Sending the climbers, and watching them cross.
 import test_tabs { BrowserTab, css, open_tab, wait }
 import ./charted
-import ./helpers { advice, dot, feet, lay, pile }
+import ./helpers { advice, dot, drawn_word, feet, lay, on_route, open_at, pile, send }
 import ./spot
 
 with test_tabs
@@ -77,4 +77,15 @@ test "a double click sends the climbers, and doesn't skip their crossing" {
   tab.click("Skip to the end")
   tab.click("Next crevasse")
   expect tab.texts(css("header h2")) == ["2 Thin Morning"] and pile(tab) == "ABCDEF"
+}
+
+test "Improve it goes back to the arch that was crossed, and keeps its score" {
+  tab = open_at(2, "BECDAF")
+  send(tab)
+  expect tab.count(css(".checks")) == 0
+  tab.click("Improve it")
+  expect tab.texts(css("header h2")) == ["2 Thin Morning"] and drawn_word(tab) == "BECDAF"
+  expect tab.texts(css(".checks dt")).map(name => name.lower_ascii()) == ["bend", "gap"]
+  expect tab.is_enabled("Send the climbers") and tab.is_disabled("Undo")
+  expect on_route(tab, 2) == (1, "20 mm")
 }

@@ -1,6 +1,6 @@
 // Adding, flipping and taking out wedges, and what the panel says of an arch that hasn't landed.
 import test_tabs { css, open_tab, wait }
-import ./helpers { advice, block, drawn_word, lay, open_at, phone, pile }
+import ./helpers { advice, bend, block, drawn_word, lay, open_at, phone, pile }
 
 with test_tabs
 
@@ -20,7 +20,7 @@ test "the first crevasse opens with three wedges laid, and two more land it" {
 test "a flipped wedge counts against the bend, and comes out of the pile right way up" {
   tab = open_tab("/")
   tab.click("Flip D")
-  expect drawn_word(tab) == "CdA" and tab.texts(css(".checks b"))[0] == "45°"
+  expect drawn_word(tab) == "CdA" and bend(tab) == "45°"
   expect tab.texts(css(".arch-row .size b")) == ["20°", "−10°", "35°"]
   tab.click("Take out D")
   expect (drawn_word(tab), pile(tab)) == ("CA", "BDE")

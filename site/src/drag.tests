@@ -3,8 +3,8 @@ import random
 import test_tabs { BrowserTab, css, open_tab, wait }
 import ./charted
 import ./helpers {
-  block, cross, drawn_word, lay, lay_from_another_tab, open_at, open_journal, phone, pile, saved,
-  send, transform, travel, weights, window,
+  all_stored, bend, block, cross, drawn_word, lay, lay_from_another_tab, middle_of, open_at,
+  open_journal, phone, pile, saved, send, transform, travel, weights, window,
 }
 import ./spot { Spot }
 
@@ -36,10 +36,7 @@ fn put_down(tab: BrowserTab, pointer: Pointer) {
   if pointer == :mouse { tab.pointer_up() } else { tab.finger_up() }
 }
 
-fn middle(tab: BrowserTab, target: Str) -> Spot {
-  box = tab.bounding_box(target)
-  Spot { x: box.x + box.width / 2.0, y: box.y + box.height / 2.0 }
-}
+fn middle(tab: BrowserTab, target: Str) -> Spot { middle_of(tab.bounding_box(target)) }
 
 // The arch's row of cards, which doesn't follow a block that's dragged in the picture.
 fn cards(tab: BrowserTab) -> Text { tab.texts(css(".arch-row text")).join("") }
@@ -64,6 +61,20 @@ test "a move by the keys shows in the picture, and Escape takes it back" {
   expect drawn_word(tab) == "DCA"
   tab.press("escape")
   expect drawn_word(tab) == "CDA"
+}
+
+test "a card that's taken to the pile by the keys leaves the picture, and is saved only at the drop" {
+  tab = open_tab("/")
+  before = all_stored(tab)
+  tab.press_in("Move wedge D", "space")
+  tab.press("down")
+  expect (drawn_word(tab), bend(tab)) == ("CA", "55°") and all_stored(tab) == before
+  tab.press("escape")
+  expect (drawn_word(tab), bend(tab)) == ("CDA", "65°") and tab.is_disabled("Undo")
+
+  tab.press_in("Move wedge D", "space")
+  for key in ["down", "space"] { tab.press(key) }
+  expect (drawn_word(tab), pile(tab), saved(tab).arches[1]) == ("CA", "BDE", "CA")
 }
 
 test "a block in the picture is flipped by a click, and moved by a drag that doesn't flip it" {
@@ -174,7 +185,7 @@ fn on_block(tab: BrowserTab, letter: Str, share: F64) -> Spot {
   corner = spot.outline(wedge, place.thickness)[1]
   width = 2.0 * max(corner.turned(degrees).x.abs(), corner.turned(-degrees).x.abs())
   along = Spot { x: (share - 0.5) * F64(wedge.length) / 10.0 * box.width / width }
-  Spot { x: box.x + box.width / 2.0, y: box.y + box.height / 2.0 } + along.turned(degrees)
+  middle_of(box) + along.turned(degrees)
 }
 
 fn rank(tab: BrowserTab, letter: Str) -> Int {

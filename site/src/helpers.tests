@@ -1,5 +1,5 @@
 import json
-import test_tabs { BrowserTab, TabStorageArea, css, open_blank_tab, wait }
+import test_tabs { BoundingBox, BrowserTab, TabStorageArea, css, open_blank_tab, wait }
 import ./journal { Journal, Score }
 import ./lineup { Leader }
 import ./spot { Spot }
@@ -37,6 +37,8 @@ pub fn drawn_word(tab: BrowserTab) -> Text {
 }
 
 pub fn pile(tab: BrowserTab) -> Text { tab.texts(css(".pile-row text")).join("") }
+
+pub fn bend(tab: BrowserTab) -> Text { tab.texts(css(".checks b"))[0] }
 
 pub fn advice(tab: BrowserTab) -> Text { tab.texts(css(".advice")).join("") }
 
@@ -154,6 +156,10 @@ pub fn transform(tab: BrowserTab, target: Str) -> List<F64> {
   var bare: Text = numbers
   for unit in ["px,", "px)", "rotate(", "deg)"] { bare = bare.replace(unit, "") }
   bare.split(' ').list().filter_map(word => word.to_float()).map(it => it.round_to(1))
+}
+
+pub fn middle_of(box: BoundingBox) -> Spot {
+  Spot { x: box.x + box.width / 2.0, y: box.y + box.height / 2.0 }
 }
 
 pub fn block(letter: Str) -> Text { css(".world > .block", text: letter) }

@@ -2,8 +2,8 @@
 import test_tabs { BrowserTab, css, open_tab, wait }
 import ./helpers {
   all_stored, ask_for_nudge, drawn_word, follow_nudge, lead_from_another_tab, nudge_answer,
-  nudge_marks, nudge_says, on_route, open_at, open_journal, ready_to_do_it, saved,
-  score_from_another_tab, send, travel, weights, will_do,
+  nudge_marks, nudge_says, on_route, on_the_rope, open_at, open_journal, ready_to_do_it, saved,
+  score_from_another_tab, send, stands, stars, travel, weights, will_do,
 }
 import ./charted
 import ./journal { Score }
@@ -120,6 +120,29 @@ test "while it looks it says so, and its answer is for the arch that's laid by t
   }
 
   expect nudge_answer(tab) == "2 changes from a crossing"
+}
+
+test "a change by hand that isn't the one advised can make an arch that will do" {
+  tab = open_at(2, "BEDACF")
+  expect ask_for_nudge(tab) == "1 change from a crossing"
+  tab.click("Show me")
+  expect nudge_says(tab) == "Move C to the end"
+  tab.drag("Flip C", "Flip D")
+  expect (drawn_word(tab), nudge_answer(tab)) == ("BECDAF", will_do)
+  expect send(tab) == stands(20, next_star: 22)
+}
+
+test "behind the red jacket the hints earn two stars, and a nudge leads on to the third" {
+  tab = open_at(2, "")
+  tab.click("Swap leader")
+  while tab.is_enabled("Hint") { tab.click("Hint") }
+  expect drawn_word(tab) == "FBCADE"
+  expect send(tab) == stands(37, next_star: 44) and stars(tab, ".verdict") == 2
+  expect ask_for_nudge(tab) == "2 changes from another star"
+  expect follow_nudge(tab).0 == "Move C between D and E"
+  expect follow_nudge(tab) == ("Move E between B and A", "FBEADC")
+  expect send(tab) == stands(44) and stars(tab, ".verdict") == 3
+  expect on_the_rope(tab)[0].0 == "red"
 }
 
 // When it starts again, and when it ends

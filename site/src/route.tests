@@ -1,8 +1,19 @@
 // Going from one crevasse to another.
 import test_tabs { css, open_tab }
-import ./helpers { pile, send, travel }
+import ./helpers { drawn_word, pile, send, stands, stars, travel }
 
 with test_tabs
+
+// This is README.md's example.
+test "two clicks and a crossing earn three stars at The Doorstep, and the route lists what's ahead" {
+  tab = open_tab("/")
+  expect tab.texts(css("header h2")) == ["1 The Doorstep"] and drawn_word(tab) == "CDA"
+  for card in ["Add B", "Add E"] { tab.click(card) }
+  expect send(tab) == stands(135) and stars(tab, ".verdict") == 3
+  tab.click("Route")
+  expect tab.texts(css(":is(#stop-4, #stop-8, #stop-9) .stop-name small"))
+    == ["5.2 m wide, 8 wedges", "7.1 m wide, 9 wedges", "Uncharted"]
+}
 
 test "each crevasse says what it has to carry" {
   tab = open_tab("/")

@@ -51,6 +51,17 @@ test "a journal that's been tampered with can't use a wedge twice" {
   expect (drawn_word(tab), pile(tab)) == ("Ab", "CDE")
 }
 
+test "a journal that can't be read opens as a new game, unannounced, which is saved as usual" {
+  // There's no climber 3.
+  tab = open_journal(`{"at":2,"arches":[[2,"FB"]],"leaders":[[2,3]]}`)
+  expect tab.texts(css("header h2")) == ["1 The Doorstep"] and drawn_word(tab) == "CDA"
+  expect on_route(tab, 1) == (0, "") and on_route(tab, 2) == (0, "")
+  expect tab.texts(css(".notices")).join("") == ""
+  tab.click("Add B")
+  tab.reload()
+  expect drawn_word(tab) == "CDAB"
+}
+
 type Scores = List<(Int, Score)> where it.size <= 3
 
 test "any journal that can be read opens at a crevasse, with its scores on the route" (

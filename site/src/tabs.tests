@@ -56,3 +56,14 @@ test "of two tabs that are about to do it, only the first does" {
   expect nudge_answer(second) == will_do
   expect (drawn_word(second), saved(second).arches[2]) == ("FEBADC", "FEBADC")
 }
+
+test "a reload opens the crevasse that any tab went to last, and no arch is lost" {
+  (first, second) = (open_tab("/"), open_tab("/"))
+  travel(first, 3)
+  travel(second, 5)
+  first.click("Add F")
+  first.reload()
+  expect first.texts(css("header .count")) == ["5"] and drawn_word(first) == ""
+  travel(first, 3)
+  expect drawn_word(first) == "F"
+}

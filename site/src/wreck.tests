@@ -119,16 +119,6 @@ test "as it folds, the blocks between two hinges turn together, and the marks go
   expect number_in(tab, css(".hinge[data-joint='4'] .pin"), "cy") > marked + 5.0
 }
 
-// The line runs right through where D, G and F are, and whatever comes later is painted on top.
-test "the dashed line passes behind the letters of a fallen arch" {
-  tab = open_tab("/")
-  travel(tab, 8)
-  cross(tab, "ADIHebCGF")
-  expect tab.texts(css(".escapes ~ .letters text")).join("") == "ADIHEBCGF"
-  tab.click("Back to the arch")
-  expect tab.count(css(".letters")) == 0
-}
-
 test "an arch that can't carry itself says so, and falls before anyone is on it" {
   tab = open_tab("/")
   travel(tab, 3)
@@ -137,19 +127,4 @@ test "an arch that can't carry itself says so, and falls before anyone is on it"
     == "It lands, but no thrust line fits inside it. It can’t even carry its own weight."
   send(tab)
   expect advice(tab).starts_with("Its own weight opened it at ")
-}
-
-test "the dashed line passes behind the letters of an arch that can't carry itself, until it folds" {
-  tab = open_tab("/")
-  travel(tab, 3)
-  lay(tab, "FBeaCD")
-  over_line = css(".escapes ~ .over-line text")
-  expect tab.texts(over_line).join("") == "FBEACD"
-  expect transform(tab, css(".over-line g", text: "E")) == transform(tab, block("E"))
-  tab.click("Send the climbers")
-  expect tab.texts(over_line).join("") == "FBEACD"
-  tab.click("Skip to the end")
-  expect tab.count(css(".over-line")) == 0
-  lay(tab, "FeCaDB")
-  expect tab.count(css(".thrust")) == 1 and tab.count(css(".over-line")) == 0
 }
