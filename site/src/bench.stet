@@ -3,6 +3,7 @@ import icons { Icon }
 import extra/sortable
 import ./attempt
 import ./blocks { Snow }
+import ./drag
 import ./game
 import ./layout { Placed }
 import ./nudge
@@ -13,7 +14,7 @@ pub view Bench() {
   <div class="bench">
     <section class="arch-row">
       <h3>"Arch"<small>"Click to flip, drag to reorder"</small></h3>
-      <sortable.Column board={plan.board} index={plan.arch_row} label="Arch">
+      <sortable.Column board={drag.board} index={drag.arch_row} label="Arch">
         view row(placed) { <LaidCard placed={placed}/> }
       </sortable.Column>
     </section>
@@ -28,7 +29,7 @@ pub view Bench() {
           }
         </small>
       </h3>
-      <sortable.Column board={plan.board} index={plan.pile_row} label="Pile">
+      <sortable.Column board={drag.board} index={drag.pile_row} label="Pile">
         view row(placed) { <SpareCard placed={placed}/> }
       </sortable.Column>
     </section>

@@ -130,10 +130,9 @@ pub fn go_forward() {
 
 pub fn add(id: Int) { change(it => it.order.add(Placed { id })) }
 pub fn flip(id: Int) { change(it => it.order.flip(id)) }
-pub fn put(id: Int, position: Int) { change(it => it.order.put(id, position)) }
 pub fn take_out(id: Int) { change(it => it.order.take_out(id)) }
 pub fn clear() { change(it => it.order.clear()) }
-pub fn make(advised: Change) { change(it => it.order = advised.made_to(it.order)) }
+pub fn make(wanted: Change) { change(it => it.order = wanted.made_to(it.order)) }
 pub fn swap_leader() { change(it => it.leader = lineup.after_swap(it.leader)) }
 
 pub fn lay_best() {

@@ -1,17 +1,16 @@
 // The picture of the crevasse and the arch.
-import page
-import extra/sortable/dragging
 import ./arch { Arch, Block }
 import ./attempt
 import ./blocks { Snow }
 import ./crevasse
+import ./drag
 import ./fall
 import ./forces { ThrustLine }
 import ./game
 import ./layout
 import ./nudge
 import ./party { Party }
-import ./plan { Piece }
+import ./plan
 import ./scenery
 import ./spot { Spot, Stance }
 import ./wreck
@@ -19,8 +18,12 @@ import ./wreck
 live frame = spot.frame_around(game.crevasse.build(game.guide))
 
 // The view has room for all that's drawn, but holds still under a block that's being dragged.
-live in_view = @frame.pulled_back_for(
-  if plan.grip is none { plan.extended else plan.built } else { game.crevasse.build(game.order) },
+pub live in_view = @frame.pulled_back_for(
+  if drag.held_block is none {
+    plan.extended else plan.built
+  } else {
+    game.crevasse.build(game.order)
+  },
   outlined: nudge.proposed,
 )
 
@@ -42,64 +45,13 @@ live stances = if attempt.collapse is some(collapse) {
   plan.built.blocks.map(spot.stance_of)
 }
 
-// The block that this press has dragged. It's kept after the drop, since a click may follow that.
-var dragged: Piece? = none
-
-// Where that press began. A block stays in its place while the pointer is within `slip` pixels of
-// there, since its end may be nearer to the middle of another place than of its own.
-var picked_up_at = Spot {}
-const slip = 6.0
-
-live drag = dragging.drag<Piece>(
-  on.lift: lift(value),
-  on.follow: follow_pointer(),
-  on.drop: plan.drop(),
-  on.cancel: plan.let_go(),
-)
-
-fn press(piece: Piece, handle: EventHandle) {
-  // A second finger mustn't take the block from the first.
-  if not @drag.is_lifted { @dragged = none }
-  if @drag.begin(piece, handle) and page.rect(".scene") is some(box) {
-    @picked_up_at = pointer_in(box)
-  }
-}
-
-fn lift(piece: Piece) {
-  @dragged = piece
-  follow_pointer()
-}
-
-task cancel_on_escape {
-  run while @drag.is_lifted
-
-  await Window.wait_for_key("Escape")
-  @drag.stop()
-  plan.let_go()
-}
-
-fn follow_pointer() {
-  piece = @dragged else return
-  box = page.rect(".scene") else return
-  offset = pointer_in(box)
-  if (offset - @picked_up_at).length().round() <= slip {
-    plan.hold_in_place(piece)
-  } else {
-    plan.hold(piece, @in_view.spot_at(offset, Spot { x: box.width, y: box.height }))
-  }
-}
-
-fn pointer_in(box: page.Rect) -> Spot {
-  Spot { x: @drag.pointer.x - box.x, y: @drag.pointer.y - box.y }
-}
-
 pub view Scene() {
   <svg
     class="scene"
     class.landed={plan.fit.lands}
     class.falling={attempt.collapse is not none}
     viewBox="{@frame.corner.pair()} {@frame.size.pair()}"
-    on.touchmove={if @drag.is_lifted { event.prevent_default() }}
+    on.touchmove={if drag.is_block_lifted { event.prevent_default() }}
     role="img"
     aria-label="The crevasse, and an arch of {plan.built.blocks.size.with_noun("block", "blocks")}"
   >
@@ -159,10 +111,10 @@ view Laid(block: Block, stance: Stance) {
   <g
     class="block"
     role="presentation"
-    class.held={plan.grip?.piece.id == block.id}
+    class.held={drag.held_block == block.id}
     class.nudged={nudge.marked == block.id}
-    on.pointerdown={press(plan.piece(block.id), event.handle)}
-    on.click={if @dragged is none { game.flip(block.id) }}
+    on.pointerdown={drag.press_block(block.id, event.handle)}
+    on.click={drag.click_block(block.id)}
     style.opacity="{@opacity}"
     style.transform="translate({stance.at.x}px, {stance.at.y}px) rotate({stance.degrees}deg)"
   >
