@@ -34,6 +34,9 @@ pub live is_at_end = @crossing is some(it) and @step >= last_drawn_step(it)
 // The collapse, from the moment that the climbers reach it.
 pub live collapse = if @is_at_end { @crossing?.collapse } else { none }
 
+// The fold is over, and the blocks are falling.
+pub live has_let_go = @collapse is not none and @fall_seconds > fall.folding_seconds
+
 // Whatever is shown of a crossing is about the arch that's in the picture, and this crevasse's
 // party in its present order.
 tested claim if @crossing is some(it) { it.arch == plan.built and it.party == game.crevasse.party }

@@ -3,6 +3,7 @@ import ./arch { Arch }
 import ./charted
 import ./fall { Fold }
 import ./helpers { cross, travel }
+import ./party { picket_distance, rope_clearance }
 import ./plain
 import ./spot { Stance }
 import ./walk
@@ -77,12 +78,12 @@ test "in a sample of the collapses at each crevasse, the rope never cuts through
     hinges = crossed.collapse?.hinges else continue
     ground = crossed.arch.joints.map(joint => spot.of(joint.top))
     standing = walk.figures(ground, it.party, F64(crossed.final_step()))
-    passed = ground.count(top => top.x < standing[2].feet.x - 30.0)
+    passed = ground.count(top => top.x < standing[2].feet.x - rope_clearance)
     for seconds in [fall.folding_seconds / 2.0, fall.folding_seconds] {
       fold = Fold(hinges, seconds)
       path = rope(
         fall.figures(crossed.arch, hinges, standing, seconds),
-        [ground[0] - Spot { x: 175.0 }] + fold.tops(crossed.arch, passed),
+        [ground[0] - Spot { x: picket_distance }] + fold.tops(crossed.arch, passed),
         fold.tops(crossed.arch, ground.size),
       )
 

@@ -8,7 +8,11 @@ import ./spot { Spot }
 import ./walk
 
 // The picket that holds the rope is this many centimeters back from the edge.
-const picket_distance = 175.0
+pub const picket_distance = 175.0
+
+// The rope leaves the snow at least this many centimeters behind the last climber, so that it
+// slopes up to their hip and doesn't rise straight from their heels.
+pub const rope_clearance = 30.0
 
 live ground = plan.built.joints.map(joint => spot.of(joint.top))
 live step = if attempt.crossing is none { -walk.run_up } else { attempt.step }
@@ -21,22 +25,21 @@ live figures = if attempt.collapse is some(collapse) {
 }
 
 live fold = attempt.collapse.map(it => Fold(it.hinges, attempt.fall_seconds))
-live has_let_go = attempt.collapse is not none and attempt.fall_seconds > fall.folding_seconds
 
 // Where the tops of the first `count` joints are by now.
 fn tops(count: Int) -> List<Spot> {
   if @fold is some(fold) { fold.tops(plan.built, count) } else { @ground[..count] }
 }
 
-live snow = if attempt.crossing is none or @has_let_go { [] } else { tops(@ground.size) }
+live snow = if attempt.crossing is none or attempt.has_let_go { [] } else { tops(@ground.size) }
 
 // The rope lies on the snow that the last climber has passed, for as long as that snow is there.
 live trail = if attempt.crossing is none or @standing[2].feet.x < @ground[0].x {
   []
-} else if @has_let_go {
+} else if attempt.has_let_go {
   [@ground[0]]
 } else {
-  tops(@ground.count(top => top.x < @standing[2].feet.x - 30.0))
+  tops(@ground.count(top => top.x < @standing[2].feet.x - rope_clearance))
 }
 
 fn lying_on(top: Spot) -> Spot { top - Spot { y: 1.5 } }

@@ -37,13 +37,20 @@ live far_face = if plan.fit.lands {
   game.crevasse.seat.joint(game.crevasse.thickness)
 }
 
-live has_let_go = attempt.collapse is not none and attempt.fall_seconds > fall.folding_seconds
-
 live stances = if attempt.collapse is some(collapse) {
   fall.stances(plan.built, collapse.hinges, attempt.fall_seconds)
 } else {
   plan.built.blocks.map(spot.stance_of)
 }
+
+// A fold starts slowly, so for this long the blocks are still about where they stood.
+const barely_folded_seconds = 0.6
+
+// The thrust line belongs to the arch as it stood. So it's left out once the fold shows, and comes
+// back with the outline that the blocks leave behind.
+live is_visibly_folding = attempt.collapse is not none
+  and attempt.fall_seconds >= barely_folded_seconds
+  and not attempt.has_let_go
 
 pub view Scene() {
   <svg
@@ -68,22 +75,20 @@ view World() {
   <scenery.Chasm near={Spot {}} far={@seat}/>
   <scenery.Ledge face={plan.built.joints[0]} is_far={false}/>
   <scenery.Ledge face={@far_face} is_far={true}/>
-  if @has_let_go { <wreck.Outline built={plan.built}/> }
+  if attempt.has_let_go { <wreck.Outline built={plan.built}/> }
   for i, block in plan.built.blocks { <Laid block={block} stance={@stances[i]}/> }
   <Party/>
   if plan.next_block is some(block) {
     <g class="ghost" key={block.id}><Laid block={block} stance={spot.stance_of(block)}/></g>
   }
-
-  // The line belongs to the arch as it stood, so it's left out while the arch folds.
-  if attempt.collapse is none or attempt.fall_seconds < 0.6 or @has_let_go { <ThrustLine/> }
+  if not @is_visibly_folding { <ThrustLine/> }
   if nudge.step is :shown(change) and nudge.proposed is some(built) {
     <Proposal built={built} changed={change.id}/>
   }
   if forces.escapes and attempt.collapse is none { <LettersOverLine/> }
-  if @has_let_go { <wreck.Letters built={plan.built}/> }
+  if attempt.has_let_go { <wreck.Letters built={plan.built}/> }
   if attempt.collapse is some(collapse) {
-    <wreck.Hinges built={plan.built} hinges={collapse.hinges} seconds={attempt.fall_seconds}/>
+    <wreck.Hinges built={plan.built} hinges={collapse.hinges}/>
   }
   if not plan.fit.lands { <Aim seat={@seat}/> }
 }

@@ -1,14 +1,14 @@
 // The marks of a collapse: the four hinges, the cracks that open at them, and where the arch was.
 import ./arch { Arch }
+import ./attempt
 import ./fall { Fold }
 import ./layout
 import ./spot { Spot }
 import ./thrust { Corner }
 
-pub view Hinges(built: Arch, hinges: [Corner], seconds: F64) {
+pub view Hinges(built: Arch, hinges: [Corner]) {
   // Once the blocks have let go, the marks go back to the outline that they leave behind.
-  live has_let_go = seconds > fall.folding_seconds
-  live fold = Fold(hinges, if @has_let_go { 0.0 } else { seconds })
+  live fold = Fold(hinges, if attempt.has_let_go { 0.0 } else { attempt.fall_seconds })
 
   <g class="wreck">
     for i, hinge in hinges key i {
