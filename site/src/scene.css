@@ -14,9 +14,15 @@
 /* These wait for the blocks' own letters to slide into place beneath them, as the line does. */
 .over-line { pointer-events: none; animation: cover 500ms ease-in }
 .over-line g { transition: transform var(--settle) }
-.over-line text { fill: var(--ink); stroke: var(--night); stroke-width: 0.7em; stroke-linejoin: round; paint-order: stroke; font-size: 13px }
+.over-line text, .letters text { fill: var(--ink); stroke: var(--night); stroke-width: 0.7em; stroke-linejoin: round; paint-order: stroke; font-size: 13px }
 
 @keyframes cover { from, 50% { opacity: 0 } }
+
+/* What a fallen arch leaves behind. */
+.outline, .letters { pointer-events: none; animation: emerge 1s ease-in }
+.outline polygon { fill: rgb(11 21 48 / 0.4); stroke: #e3edff; stroke-width: 1.2; stroke-dasharray: 4 3 }
+
+@keyframes emerge { from, 30% { opacity: 0 } }
 
 .aim { color: var(--amber); pointer-events: none }
 .aim.near { color: var(--mint) }
@@ -32,12 +38,12 @@
 .proposal polygon { fill: none; stroke: var(--nudge); stroke-width: 2.5px; stroke-linejoin: round; vector-effect: non-scaling-stroke }
 .new-place { fill: var(--nudge); fill-opacity: 0.5; pointer-events: none }
 
-/* A collapse is moved frame by frame, and the wreck has letters of its own. */
+/* A collapse is moved frame by frame, and the outline has letters of its own. */
 .falling .block { transition: none; pointer-events: none }
 .falling .block text { fill: #3d6396; stroke: none; transform: none !important }
 
 @media (max-width: 599px), (max-height: 540px) {
-  .landed .block text, .over-line text { font-size: 20px }
+  .landed .block text, .over-line text, .letters text { font-size: 20px }
   .arrowhead { transform: scale(1.7) }
   .proposal polygon { stroke-width: 1.5px }
 }

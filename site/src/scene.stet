@@ -75,7 +75,7 @@ view World() {
   <scenery.Chasm near={Spot {}} far={@seat}/>
   <scenery.Ledge face={plan.built.joints[0]} is_far={false}/>
   <scenery.Ledge face={@far_face} is_far={true}/>
-  if attempt.has_let_go { <wreck.Outline built={plan.built}/> }
+  if attempt.has_let_go { <Outline class="outline" built={plan.built}/> }
   for i, block in plan.built.blocks { <Laid block={block} stance={@stances[i]}/> }
   <Party/>
   if plan.next_block is some(block) {
@@ -85,28 +85,16 @@ view World() {
   if nudge.step is :shown(change) and nudge.proposed is some(built) {
     <Proposal built={built} changed={change.id}/>
   }
-  if forces.escapes and attempt.collapse is none { <LettersOverLine/> }
-  if attempt.has_let_go { <wreck.Letters built={plan.built}/> }
+  if forces.escapes and attempt.collapse is none { <LettersOverLine class="over-line"/> }
+  if attempt.has_let_go { <LettersOverLine class="letters" are_upright={true}/> }
   if attempt.collapse is some(collapse) {
     <wreck.Hinges built={plan.built} hinges={collapse.hinges}/>
   }
   if not plan.fit.lands { <Aim seat={@seat}/> }
 }
 
-// The letters move under an arch that has landed, to be out of the thrust line's way.
-live label_drop = if plan.fit.lands { game.crevasse.thickness / 20 + 13 } else { 0 }
-
-// A line that leaves the snow can still reach them, so then they're drawn again on top of it.
-view LettersOverLine() {
-  <g class="over-line">
-    for block in plan.built.blocks {
-      stance = spot.stance_of(block)
-      <g style.transform="translate({stance.at.x}px, {stance.at.y}px) rotate({stance.degrees}deg)">
-        <text y={@label_drop}>{layout.letter(block.id)}</text>
-      </g>
-    }
-  </g>
-}
+// From a block's middle to its top or its underside, in the picture's centimeters.
+live half_thickness = F64(game.crevasse.thickness) / 2.0 / 10.0
 
 view Laid(block: Block, stance: Stance) {
   // A falling block fades into the dark.
@@ -124,12 +112,43 @@ view Laid(block: Block, stance: Stance) {
     style.transform="translate({stance.at.x}px, {stance.at.y}px) rotate({stance.degrees}deg)"
   >
     <Snow wedge={block.wedge} thickness={game.crevasse.thickness} is_flipped={block.is_flipped}/>
-    <text style.transform="translateY({@label_drop}px)">{layout.letter(block.id)}</text>
+    <Letter id={block.id}/>
     if nudge.marked == block.id {
-      <g transform="translate(0 {-game.crevasse.thickness / 20 - 2})">
+      <g transform="translate(0 {-@half_thickness - 2.0})">
         <path class="arrowhead" d="M 0 0 l -11 -17 h 22 Z"/>
       </g>
     }
+  </g>
+}
+
+// A letter under a block has its middle this far from the snow, which is its own height in
+// scene.css. So there's a gap between the two, even for the larger letters of a small screen.
+const letter_clearance = 13.0
+
+// The letters move under an arch that has landed, to be out of the thrust line's way.
+live letter_drop = if plan.fit.lands { @half_thickness + letter_clearance } else { 0.0 }
+
+// This goes in a group that has its block's stance, and leans with that unless it's turned back.
+view Letter(id: Int, turn: F64 = 0.0) {
+  <text style.transform="translateY({@letter_drop}px) rotate({turn}deg)">{layout.letter(id)}</text>
+}
+
+// A line that leaves the snow can still reach the letters, so then they're drawn again on top of
+// it. Once the blocks have fallen, these are the letters of their outline.
+view LettersOverLine(are_upright: Bool = false, ...g) {
+  <g ...>
+    for block in plan.built.blocks {
+      stance = spot.stance_of(block)
+      <g style.transform="translate({stance.at.x}px, {stance.at.y}px) rotate({stance.degrees}deg)">
+        <Letter id={block.id} turn={if are_upright { -stance.degrees } else { 0.0 }}/>
+      </g>
+    }
+  </g>
+}
+
+view Outline(built: Arch, ...g) {
+  <g ...>
+    for i, _ in built.blocks { <polygon points={spot.points(spot.corners(built, i))}/> }
   </g>
 }
 
@@ -138,9 +157,7 @@ view Proposal(built: Arch, changed: Int) {
   if built.blocks.find_where(block => block.id == changed) is some(position) {
     <polygon class="new-place" points={spot.points(spot.corners(built, position))}/>
   }
-  <g class="proposal">
-    for i, _ in built.blocks { <polygon points={spot.points(spot.corners(built, i))}/> }
-  </g>
+  <Outline class="proposal" built={built}/>
 }
 
 // The ring that the middle of the last face has to end in, and where that middle is now.

@@ -1,9 +1,8 @@
-// The marks of a collapse: the four hinges, the cracks that open at them, and where the arch was.
+// The marks of a collapse: the four hinges, and the cracks that open at them.
 import ./arch { Arch }
 import ./attempt
 import ./fall { Fold }
-import ./layout
-import ./spot { Spot }
+import ./spot
 import ./thrust { Corner }
 
 pub view Hinges(built: Arch, hinges: [Corner]) {
@@ -18,23 +17,6 @@ pub view Hinges(built: Arch, hinges: [Corner]) {
         <circle class="pulse" cx={pivot.x} cy={pivot.y} r="13"/>
         <circle class="pin" cx={pivot.x} cy={pivot.y} r="6"/>
       </g>
-    }
-  </g>
-}
-
-pub view Outline(built: Arch) {
-  <g class="outline">
-    for i, _ in built.blocks { <polygon points={spot.points(spot.corners(built, i))}/> }
-  </g>
-}
-
-// The outline's letters are drawn apart from it, so that the dashed line can pass behind them.
-pub view Letters(built: Arch) {
-  <g class="letters">
-    for block in built.blocks {
-      stance = spot.stance_of(block)
-      label = stance.at + Spot { y: F64(built.thickness) / 20.0 + 13.0 }.turned(stance.degrees)
-      <text x={label.x} y={label.y}>{layout.letter(block.id)}</text>
     }
   </g>
 }

@@ -2,6 +2,7 @@
 import test_tabs { BrowserTab, becomes_true, css, open_tab, wait }
 import ./charted
 import ./helpers { advice, block, cross, drawn_word, lay, number_in, send, transform, travel }
+import ./spot { Spot }
 
 with test_tabs
 
