@@ -1,30 +1,36 @@
 // Where the journal is kept. It's in local storage, where every version of the page looks for it.
-// A killed browser can lose the last minute of that, so there's a copy in `:unsent`, which comes
-// back a moment after the page opens.
+// A killed browser can lose the last minute of that, so there's a safe copy in `:unsent`, which
+// comes back a moment after the page opens.
 import storage
 import ./journal { Journal }
 
-// `on.outside_change` runs when another tab may have saved, and when the copy has come back.
+// `on.outside_change` runs when another tab may have saved, and when the safe copy has come back.
 pub helper journal_slot(on.outside_change) {
-  live main = storage.slot("journal", Journal {}, on.outside_change: on.outside_change())
+  live local = storage.slot("journal", Journal {}, on.outside_change: on.outside_change())
 
-  live spare =
+  live safe_copy =
     storage.slot("journal-copy", Journal {}, area: :unsent, on.outside_change: on.outside_change())
 
-  // What was last copied. It's lost along with the journal's last minute, and an older page leaves
-  // it alone, so it differs from the copy only when the journal is behind.
-  live copied = storage.slot("journal-copied", Journal {}, on.outside_change: on.outside_change())
+  // Local storage's own record of what the safe copy was last given, which is lost with the rest of
+  // its last minute.
+  live last_copied =
+    storage.slot("journal-copied", Journal {}, on.outside_change: on.outside_change())
 
-  pub live value = if @spare.found is some(newer) and newer != @copied.value {
-    newer.with_bests_of(@main.value)
+  // The safe copy has a save that local storage has no record of. Comparing it with `local`
+  // wouldn't tell, since an older version of the page saves that alone, and so leaves it ahead.
+  live has_local_fallen_behind = @safe_copy.found is some(copied) and copied != @last_copied.value
+
+  // The player may have made a better crossing in the moment before the safe copy came back.
+  pub live value = if @has_local_fallen_behind {
+    @safe_copy.value.with_bests_of(@local.value)
   } else {
-    @main.value
+    @local.value
   }
 
   pub fn read_again() {
-    @spare.read_again()
-    @main.read_again()
-    @copied.read_again()
+    @safe_copy.read_again()
+    @local.read_again()
+    @last_copied.read_again()
   }
 
   pub fn change(make_change: pure fn(edit Journal)) {
@@ -33,8 +39,8 @@ pub helper journal_slot(on.outside_change) {
     make_change(edit changed)
 
     // In this order, a tab that has heard only some of these never takes a step back.
-    @spare.set(changed)
-    @main.set(changed)
-    @copied.set(changed)
+    @safe_copy.set(changed)
+    @local.set(changed)
+    @last_copied.set(changed)
   }
 }
