@@ -1,5 +1,34 @@
 @import "stet/look";
 
+/* Tailwind is here only so that a screen's size can be given a name, which any sheet then uses as
+   `@variant sideways { … }`. This leaves out its classes and its theme. */
+@import "tailwindcss/theme.css" layer(theme);
+@theme { --*: initial }
+
+/* The page has three layouts. test/layout.mjs tries both sides of every size that's named here.
+
+   wide      The tools are beside the heading, and the panel is beside the cards, which takes 900 px.
+   narrow    The heading, the tools, the picture, the cards and the panel are stacked.
+   sideways  For a phone on its side. The panel is beside the picture, which takes 480 px, and the
+             cards are below both. Such a screen is also wide or narrow, so these rules come last. */
+@custom-variant wide (@media (min-width: 900px));
+@custom-variant narrow (@media (max-width: 899px));
+@custom-variant sideways (@media (max-height: 540px) and (orientation: landscape) and (min-width: 480px));
+@custom-variant narrow-or-sideways { @variant narrow { @slot; } @variant sideways { @slot; } }
+
+/* Under 560 px, or beside the heading, the tools fit in a row only without some of their icons. */
+@custom-variant cramped-tools { @media (max-width: 559px) { @slot; } @variant sideways { @slot; } }
+
+/* Under 600 px, or on a short screen, the picture is so small that its letters have to be larger. */
+@custom-variant small-picture { @media (max-width: 599px), (max-height: 540px) { @slot; } }
+
+/* Under 640 px, a heading that's beside the tools has no room for the crevasse's story. */
+@custom-variant cramped-heading { @variant sideways { @media (max-width: 639px) { @slot; } } }
+
+/* On the shortest screens, the chart and the checks close up. */
+@custom-variant low (@media (max-height: 360px));
+@custom-variant sideways-and-low { @variant sideways { @variant low { @slot; } } }
+
 @palette { color: #ff7a3d; gray: cool }
 
 :root {
@@ -54,13 +83,13 @@ body { background: var(--night); color: var(--ink) }
 .swap { grid-area: swap; justify-self: end }
 .count { opacity: 0.6 }
 
-@media (min-width: 900px) {
+@variant wide {
   .game { --heading-overlap: 5.8rem }
 }
 
 .dock { z-index: 1; display: grid; grid-template-columns: minmax(0, 1fr) 21rem; gap: 1.25rem; padding: 0.9rem 1.5rem 1rem; background: rgb(11 21 48 / 0.9); border-top: 1px solid var(--edge) }
 
-@media (max-width: 899px) {
+@variant narrow {
   .game > header { grid-template: "title" "tools" / minmax(0, 1fr); gap: 0.5rem; padding: 0.75rem 0.9rem 0 }
   /* Swap leader is in the corner beside the crevasse's name, where it takes no height. */
   .game { --swap-room: 3.7rem }
@@ -80,13 +109,12 @@ dialog header { display: flex; align-items: center; justify-content: space-betwe
 dialog header h2 { margin: 0; font: 600 1.6rem var(--font-heading) }
 .toasts { --toasts-inset: 4rem 1rem auto auto }
 
-@media (min-width: 900px) {
+@variant wide {
   .toasts { --toasts-inset: 7.2rem 1rem auto auto }
 }
 
-/* On a phone on its side, the panel is beside the picture, and the cards are below. No row is squeezed,
-   so the page scrolls if they don't all fit. */
-@media (max-height: 540px) and (orientation: landscape) and (min-width: 480px) {
+/* No row is squeezed, so the page scrolls if they don't all fit. */
+@variant sideways {
   .game { --heading-overlap: 0px; --swap-room: 4rem; grid-template: "head head" auto "stage panel" 1fr "bench bench" auto / minmax(0, 1fr) clamp(14rem, 32vw, 19rem) }
   .game > header { grid-area: head; display: flex; gap: 0.5rem; padding: 0.3rem 0.6rem }
   .game > header hgroup { display: flex; flex-wrap: wrap; gap: 0 0.6rem; align-items: baseline; line-height: 1.25 }
@@ -104,7 +132,7 @@ dialog header h2 { margin: 0; font: 600 1.6rem var(--font-heading) }
   .toasts { --toasts-inset: 0.3rem auto auto 4.3rem }
 }
 
-@media (max-height: 540px) and (orientation: landscape) and (480px <= width <= 639px) {
+@variant cramped-heading {
   .game > header p:not(.loads) { display: none }
 }
 
@@ -114,7 +142,7 @@ dialog header h2 { margin: 0; font: 600 1.6rem var(--font-heading) }
   .stage { anchor-name: --picture }
   .toasts { --right: calc(anchor(--picture right) + 0.6rem); --toasts-inset: calc(anchor(--picture top) + 0.3rem) var(--right) auto auto; max-width: calc(anchor-size(--picture width) - 1.2rem); position: absolute !important }
 
-  @media (max-height: 540px) and (orientation: landscape) and (min-width: 480px) {
+  @variant sideways {
     .toasts { --toasts-inset: auto var(--right) calc(anchor(--picture bottom) + 0.2rem) auto }
     .toast { padding-block: 0.15rem; font-size: 0.75rem; line-height: 1.25 }
   }

@@ -1,12 +1,21 @@
 #!/usr/bin/env node
 // Measures every state of the page on screens from 320 px wide and 200 px high.
 import assert from 'node:assert/strict'
+import { readFileSync } from 'node:fs'
 import { launch, serve } from './chromium.mjs'
 import { states } from './states.mjs'
 
 // These are real screens, and both sides of each size at which the style sheets change.
-const widths = [320, 390, 427, 479, 480, 559, 560, 639, 640, 899, 900, 1280]
+const widths = [320, 390, 427, 479, 480, 559, 560, 599, 600, 639, 640, 899, 900, 1280]
 const heights = [200, 280, 360, 361, 540, 541, 844]
+
+// style.css names all of those sizes, so one that's added there can't be left out here.
+const limits = readFileSync('site/style.css', 'utf8').matchAll(/\((min|max)-(width|height): (\d+)px\)/g)
+for (const [query, bound, side, size] of limits) {
+  const bothSides = [Number(size), Number(size) + (bound === 'min' ? -1 : 1)]
+  const tried = side === 'width' ? widths : heights
+  assert(bothSides.every(it => tried.includes(it)), `${query} isn't tried on both sides`)
+}
 
 // This runs in the page, and returns what's wrong with it.
 function findFaults() {

@@ -28,7 +28,7 @@ section :global(.sortable-handle) { left: 0; padding: 0.2rem 0.45rem }
 .size b { font-size: 0.9rem; color: var(--ink) }
 [aria-pressed=true] .size b { color: var(--amber) }
 
-@media (max-width: 899px) {
+@variant narrow {
   section :global(.sortable) { min-height: 4.2rem }
   section :global(.sortable-row) { width: calc((100% - 1.4rem) / 5); min-width: 0; max-width: 5.8rem; height: 4.2rem }
   .size { font-size: 0.62rem }
@@ -36,7 +36,7 @@ section :global(.sortable-handle) { left: 0; padding: 0.2rem 0.45rem }
 }
 
 /* On a phone on its side, each row has room for nine cards, and its name is at its left. */
-@media (max-height: 540px) and (orientation: landscape) and (min-width: 480px) {
+@variant sideways {
   .bench { gap: 0.25rem }
   section { display: grid; grid-template-columns: auto minmax(0, 1fr); gap: 0.2rem }
   h3 { justify-content: center; margin: 0; font-size: 0.65rem; writing-mode: vertical-rl; rotate: 180deg; align-items: center }

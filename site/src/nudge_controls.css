@@ -7,7 +7,7 @@ p { flex: 1; margin: 0; font-size: 0.85rem; font-weight: 700; line-height: 1.15 
 #nudge:nth-last-child(3) { width: 4.2em }
 #nudge[aria-disabled=true] { opacity: 0.5; cursor: default }
 
-@media (max-height: 540px) and (orientation: landscape) and (min-width: 480px) {
+@variant sideways {
   p { font-size: 0.75rem }
   #nudge { height: 2.25rem; min-height: 0; font-size: 0.8rem }
 }

@@ -16,11 +16,11 @@
 .verdict { display: flex; align-items: center; justify-content: space-between; margin: 0; font: 600 1.35rem/1.2 var(--font-heading) }
 
 /* The panel keeps one height, so that the picture doesn't jump when a crossing starts. */
-@media (min-width: 900px) {
+@variant wide {
   .panel { min-height: 13.2rem }
 }
 
-@media (max-width: 899px) {
+@variant narrow {
   .checks dd { display: flex; gap: 0.4rem; align-items: baseline }
   .checks b { font-size: 1.2rem; white-space: nowrap }
   .checks > div { padding-block: 0.3rem }
@@ -28,7 +28,7 @@
 }
 
 /* On a phone on its side, the advice keeps room for three lines, so that the cards below hold still. */
-@media (max-height: 540px) and (orientation: landscape) and (min-width: 480px) {
+@variant sideways {
   .panel { gap: 0.25rem; min-height: 0 }
   .checks { gap: 0.3rem }
   .checks > div { padding: 0.2rem 0.5rem }
@@ -40,8 +40,7 @@
   .buttons { gap: 0.3rem }
 }
 
-/* On the smallest of those, the checks close up. */
-@media (max-height: 360px) and (orientation: landscape) and (min-width: 480px) {
+@variant sideways-and-low {
   .panel { gap: 0.15rem; padding-block: 0.2rem }
   .checks > div { padding-block: 0.05rem }
   .checks :is(dt, b) { font-size: 0.75rem; line-height: 1.1 }

@@ -13,6 +13,6 @@ input:disabled { cursor: default }
 
 p { display: flex; justify-content: space-between; margin: 0.1rem 0 0; font-size: 0.78rem; color: var(--faint); font-variant-numeric: tabular-nums }
 
-@media (max-height: 360px) {
+@variant low {
   svg, input { height: 1.4rem }
 }

@@ -42,7 +42,7 @@
 .falling .block { transition: none; pointer-events: none }
 .falling .block text { fill: #3d6396; stroke: none; transform: none !important }
 
-@media (max-width: 599px), (max-height: 540px) {
+@variant small-picture {
   .landed .block text, .over-line text, .letters text { font-size: 20px }
   .arrowhead { transform: scale(1.7) }
   .proposal polygon { stroke-width: 1.5px }
