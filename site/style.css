@@ -82,12 +82,11 @@ body { background: var(--night); color: var(--ink) }
 .tools { grid-area: tools }
 .swap { grid-area: swap; justify-self: end }
 .count { opacity: 0.6 }
+.dock { z-index: 1; display: grid; grid-template-columns: minmax(0, 1fr) 21rem; gap: 1.25rem; padding: 0.9rem 1.5rem 1rem; background: rgb(11 21 48 / 0.9); border-top: 1px solid var(--edge) }
 
 @variant wide {
   .game { --heading-overlap: 5.8rem }
 }
-
-.dock { z-index: 1; display: grid; grid-template-columns: minmax(0, 1fr) 21rem; gap: 1.25rem; padding: 0.9rem 1.5rem 1rem; background: rgb(11 21 48 / 0.9); border-top: 1px solid var(--edge) }
 
 @variant narrow {
   .game > header { grid-template: "title" "tools" / minmax(0, 1fr); gap: 0.5rem; padding: 0.75rem 0.9rem 0 }
@@ -101,16 +100,6 @@ body { background: var(--night); color: var(--ink) }
   .game > header p { font-size: 0.8rem }
   .game > header .loads { font-size: 0.72rem }
   .dock { grid-template-columns: minmax(0, 1fr); gap: 0.6rem; padding: 0.6rem 0.9rem 0.7rem }
-}
-
-button:not(.primary, .plain, .ghost, .sortable-handle) { color: var(--ink); background: var(--panel); border-color: var(--edge) }
-button:not(.primary, .plain, .ghost, .sortable-handle):hover { background: var(--edge) }
-dialog header { display: flex; align-items: center; justify-content: space-between }
-dialog header h2 { margin: 0; font: 600 1.6rem var(--font-heading) }
-.toasts { --toasts-inset: 4rem 1rem auto auto }
-
-@variant wide {
-  .toasts { --toasts-inset: 7.2rem 1rem auto auto }
 }
 
 /* No row is squeezed, so the page scrolls if they don't all fit. */
@@ -129,12 +118,16 @@ dialog header h2 { margin: 0; font: 600 1.6rem var(--font-heading) }
   .bench, .panel { z-index: 1; padding: 0.4rem 0.6rem; background: var(--night) }
   .bench { grid-area: bench }
   .panel { grid-area: panel; border-top-left-radius: var(--radius) }
-  .toasts { --toasts-inset: 0.3rem auto auto 4.3rem }
 }
 
 @variant cramped-heading {
   .game > header p:not(.loads) { display: none }
 }
+
+button:not(.primary, .plain, .ghost, .sortable-handle) { color: var(--ink); background: var(--panel); border-color: var(--edge) }
+button:not(.primary, .plain, .ghost, .sortable-handle):hover { background: var(--edge) }
+dialog header { display: flex; align-items: center; justify-content: space-between }
+dialog header h2 { margin: 0; font: 600 1.6rem var(--font-heading) }
 
 /* A toast lies over the picture's sky, or its chasm if that's short, since neither has a button.
    It scrolls with the picture, which takes overriding the widget's own style attribute. */
@@ -146,6 +139,13 @@ dialog header h2 { margin: 0; font: 600 1.6rem var(--font-heading) }
     .toasts { --toasts-inset: auto var(--right) calc(anchor(--picture bottom) + 0.2rem) auto }
     .toast { padding-block: 0.15rem; font-size: 0.75rem; line-height: 1.25 }
   }
+}
+
+/* A browser that has no anchors can't find the picture, so there a toast is about where that would be. */
+@supports not (anchor-name: --picture) {
+  .toasts { --toasts-inset: 4rem 1rem auto auto }
+  @variant wide { .toasts { --toasts-inset: 7.2rem 1rem auto auto } }
+  @variant sideways { .toasts { --toasts-inset: 0.3rem auto auto 4.3rem } }
 }
 
 /* They all say the same, so one will do, and the Undo that it speaks of can't be used in a dialog. */

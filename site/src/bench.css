@@ -13,8 +13,7 @@ section :global(.sortable-handle) { left: 0; padding: 0.2rem 0.45rem }
 .take-out { right: 0 }
 .take-out:hover { color: color-mix(in srgb, var(--blame) 60%, white) }
 
-.wedge-card { display: grid; align-content: end; justify-items: center; gap: 0.1rem; width: 100%; height: 100%; padding: 0 0 0.25rem; border-radius: inherit; cursor: pointer }
-.wedge-card { border-inline: 3px solid transparent }
+.wedge-card { display: grid; align-content: end; justify-items: center; gap: 0.1rem; width: 100%; height: 100%; padding: 0 0 0.25rem; border-inline: 3px solid transparent; border-radius: inherit; cursor: pointer }
 .hinged-before { border-left-color: var(--blame) }
 .hinged-after { border-right-color: var(--blame) }
 
