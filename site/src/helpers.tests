@@ -1,8 +1,11 @@
+// What the page tests share.
 import json
 import test_tabs { BoundingBox, BrowserTab, TabStorageArea, css, open_blank_tab, wait }
 import ./journal { Journal, Score }
 import ./lineup { Leader }
 import ./spot { Spot }
+
+// Opening a tab
 
 // Buttons are larger on a touch screen, so a phone isn't laid out just like a window of its size.
 pub data Screen { width: Int, height: Int, has_touch: Bool }
@@ -29,18 +32,7 @@ pub fn open_at(number: Int, word: Str, screen: Screen? = none) -> BrowserTab {
   open_journal(json.encode(journal), screen: screen)
 }
 
-// The arch in the picture as a word, with a small letter for each block that's drawn flipped.
-pub fn drawn_word(tab: BrowserTab) -> Text {
-  flipped = tab.texts(css(".world > .block .flipped + text"))
-  letters = tab.texts(css(".world > .block"))
-  letters.map(it => if flipped.has(it) { it.lower_ascii() } else { it }).join("")
-}
-
-pub fn pile(tab: BrowserTab) -> Text { tab.texts(css(".pile-row text")).join("") }
-
-pub fn bend(tab: BrowserTab) -> Text { tab.texts(css(".checks b"))[0] }
-
-pub fn advice(tab: BrowserTab) -> Text { tab.texts(css(".advice")).join("") }
+// Playing
 
 // Takes out whatever is laid, and lays these wedges by their cards.
 pub fn lay(tab: BrowserTab, word: Str) {
@@ -50,23 +42,6 @@ pub fn lay(tab: BrowserTab, word: Str) {
     tab.click("Add {capital}")
     if capital != "{letter}" { tab.click("Flip {capital}") }
   }
-}
-
-pub fn number_in(tab: BrowserTab, target: Str, attribute: Str) -> F64 {
-  tab.attribute(target, attribute)?.to_float() else panic("{target} has no number in {attribute}")
-}
-
-// Where the thrust line is drawn crossing a joint.
-pub fn dot(tab: BrowserTab, joint: Int) -> Spot {
-  target = css(".thrust circle:nth-of-type({joint + 1})")
-  Spot { x: number_in(tab, target, "cx"), y: number_in(tab, target, "cy") }
-}
-
-pub fn feet(tab: BrowserTab, climber: Int) -> Spot {
-  transform = tab.attribute(css(".climber-{climber}"), "transform") else ""
-  numbers = transform.replace("translate(", "").replace(")", "").split(' ').list()
-  [x, y] = numbers.filter_map(it => it.to_float()) else panic("the transform has another form")
-  Spot { x, y }
 }
 
 pub fn travel(tab: BrowserTab, number: Int) {
@@ -102,6 +77,19 @@ pub fn cross(tab: BrowserTab, word: Str) {
   send(tab)
 }
 
+// Reading the words, the cards and the route
+
+pub fn pile(tab: BrowserTab) -> Text { tab.texts(css(".pile-row text")).join("") }
+
+pub fn bend(tab: BrowserTab) -> Text { tab.texts(css(".checks b"))[0] }
+
+pub fn advice(tab: BrowserTab) -> Text { tab.texts(css(".advice")).join("") }
+
+// The weights as the heading lists them.
+pub fn weights(tab: BrowserTab) -> Text {
+  tab.texts(css(".loads")).join("").replace("Climbers of ", "").cut_text(" kg").0
+}
+
 // The stars that are lit inside the element that this selector names.
 pub fn stars(tab: BrowserTab, within: Str) -> Int { tab.count(css("{within} .earned")) }
 
@@ -114,6 +102,57 @@ pub fn on_route(tab: BrowserTab, number: Int) -> (Int, Text) {
   tab.click("Close")
   (earned, margin)
 }
+
+// Reading the picture
+
+// The arch in the picture as a word, with a small letter for each block that's drawn flipped.
+pub fn drawn_word(tab: BrowserTab) -> Text {
+  flipped = tab.texts(css(".world > .block .flipped + text"))
+  letters = tab.texts(css(".world > .block"))
+  letters.map(it => if flipped.has(it) { it.lower_ascii() } else { it }).join("")
+}
+
+pub fn block(letter: Str) -> Text { css(".world > .block", text: letter) }
+
+// Where the thrust line is drawn crossing a joint.
+pub fn dot(tab: BrowserTab, joint: Int) -> Spot {
+  target = css(".thrust circle:nth-of-type({joint + 1})")
+  Spot { x: number_in(tab, target, "cx"), y: number_in(tab, target, "cy") }
+}
+
+pub fn feet(tab: BrowserTab, climber: Int) -> Spot {
+  transform = tab.attribute(css(".climber-{climber}"), "transform") else ""
+  numbers = transform.replace("translate(", "").replace(")", "").split(' ').list()
+  [x, y] = numbers.filter_map(it => it.to_float()) else panic("the transform has another form")
+  Spot { x, y }
+}
+
+// Each climber's jacket and the width of their pack, from the front of the rope to the back.
+pub fn on_the_rope(tab: BrowserTab) -> List<(Str, F64)> {
+  jackets: [Str] = ["yellow", "red", "green"]
+  [0, 1, 2]
+    .sorted_by(climber => -feet(tab, climber).x.round().to_int_clamped(-9999, 9999))
+    .map(climber => (jackets[climber], number_in(tab, css(".climber-{climber} .pack"), "width")))
+}
+
+pub fn number_in(tab: BrowserTab, target: Str, attribute: Str) -> F64 {
+  tab.attribute(target, attribute)?.to_float() else panic("{target} has no number in {attribute}")
+}
+
+// The numbers in an element's CSS transform, which begins with a `translate`.
+pub fn transform(tab: BrowserTab, target: Str) -> List<F64> {
+  (_, rest) = (tab.attribute(target, "style") else "").cut_text("translate(")
+  (numbers, _) = (rest else "").cut(';')
+  var bare: Text = numbers
+  for unit in ["px,", "px)", "rotate(", "deg)"] { bare = bare.replace(unit, "") }
+  bare.split(' ').list().filter_map(word => word.to_float()).map(it => it.round_to(1))
+}
+
+pub fn middle_of(box: BoundingBox) -> Spot {
+  Spot { x: box.x + box.width / 2.0, y: box.y + box.height / 2.0 }
+}
+
+// What's saved, and other tabs
 
 pub fn saved(tab: BrowserTab) -> Journal {
   json.decode<Journal>(tab.stored(:local, "journal") else "\{}")
@@ -149,20 +188,7 @@ pub fn score_from_another_tab(tab: BrowserTab, number: Int, score: Score?, is_he
   })
 }
 
-// The numbers in an element's CSS transform, which begins with a `translate`.
-pub fn transform(tab: BrowserTab, target: Str) -> List<F64> {
-  (_, rest) = (tab.attribute(target, "style") else "").cut_text("translate(")
-  (numbers, _) = (rest else "").cut(';')
-  var bare: Text = numbers
-  for unit in ["px,", "px)", "rotate(", "deg)"] { bare = bare.replace(unit, "") }
-  bare.split(' ').list().filter_map(word => word.to_float()).map(it => it.round_to(1))
-}
-
-pub fn middle_of(box: BoundingBox) -> Spot {
-  Spot { x: box.x + box.width / 2.0, y: box.y + box.height / 2.0 }
-}
-
-pub fn block(letter: Str) -> Text { css(".world > .block", text: letter) }
+// Nudges
 
 pub const will_do = "This arch will do. Send the climbers."
 
@@ -174,6 +200,9 @@ pub fn nudge_answer(tab: BrowserTab) -> Text {
   wait(50ms)
   nudge_says(tab)
 }
+
+// How many of its marks are drawn, of the card's, the block's and the outline.
+pub fn nudge_marks(tab: BrowserTab) -> Int { tab.count(css(".nudged, .proposal")) }
 
 pub fn ask_for_nudge(tab: BrowserTab) -> Text {
   tab.click("Nudge")
@@ -195,20 +224,4 @@ pub fn ready_to_do_it() -> BrowserTab {
   tab.click("Show me")
   expect nudge_says(tab) == "Move B between E and A" and nudge_marks(tab) == 3
   tab
-}
-
-// How many of its marks are drawn, of the card's, the block's and the outline.
-pub fn nudge_marks(tab: BrowserTab) -> Int { tab.count(css(".nudged, .proposal")) }
-
-// The weights as the heading lists them.
-pub fn weights(tab: BrowserTab) -> Text {
-  tab.texts(css(".loads")).join("").replace("Climbers of ", "").cut_text(" kg").0
-}
-
-// Each climber's jacket and the width of their pack, from the front of the rope to the back.
-pub fn on_the_rope(tab: BrowserTab) -> List<(Str, F64)> {
-  jackets: [Str] = ["yellow", "red", "green"]
-  [0, 1, 2]
-    .sorted_by(climber => -feet(tab, climber).x.round().to_int_clamped(-9999, 9999))
-    .map(climber => (jackets[climber], number_in(tab, css(".climber-{climber} .pack"), "width")))
 }
